@@ -1,0 +1,15 @@
+# Notes
+
+## Open questions about the spec
+- **Should the construction outlive the server?** The spec doesn't ask, so it's kept in memory, and a restart begins an empty one.
+- **Who may change what?** The spec has no teacher and no owners, so any device that can connect may change any object. Run the server only on the classroom's network.
+- **What does "which crossing is which" mean when a figure turns inside out?** Here a crossing is known by its side, and not by where it last was. So the same free points always give the same figure, however they got there. The price is that a line's two crossings with a circle trade places if its two points are dragged through each other.
+
+## Rules that must always hold
+1. No object depends on itself, or on an object that is gone.
+2. When an intersection vanishes, everything built on it is undefined, and all of it returns when the intersection does.
+3. While I drag, a crossing doesn't trade places with its twin.
+4. The figure on my calculator comes from a single revision.
+5. Every coordinate that my calculator is sent fits its screen.
+6. If my calculator falls behind, it gets one combined change, and it holds nobody else up.
+7. A request that is refused changes nothing.
