@@ -1,0 +1,41 @@
+// Reads the frames that devices send. PROTOCOL.md describes them.
+import cursor { Cursor }
+import ./construction { Edit }
+import ./definition { Definition, Position }
+
+const length_size = 4
+const max_body_size = 64
+
+pub type Request = | change(Edit)
+
+pub data Malformed {}
+
+// Returns the request at the front of `input` and the size of its frame, or none if more of the
+// frame has yet to arrive.
+pub fn parse_frame(input: [u8]) -> (Request, Size)? fails Malformed {
+  body_size = Int(try input.be32(0))
+  if body_size > max_body_size { fail Malformed {} }
+  frame_size = length_size + body_size
+  var body = cursor.new(try input.slice(length_size, frame_size))
+  request = read_request(edit body) catch _ { fail Malformed {} }
+  if not body.is_at_end() { fail Malformed {} }
+  (request, frame_size)
+}
+
+fn read_request(edit body: Cursor) -> Request {
+  match body.u8() {
+    0x02 => :change(:add(read_definition(edit body)))
+    else => fail Malformed {}
+  }
+}
+
+fn read_definition(edit body: Cursor) -> Definition {
+  match body.u8() {
+    1 => :free_point(read_position(edit body))
+    else => fail Malformed {}
+  }
+}
+
+fn read_position(edit body: Cursor) -> Position {
+  Position { x: i32.wrap(body.be32()), y: i32.wrap(body.be32()) }
+}

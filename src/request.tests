@@ -1,0 +1,30 @@
+import ./helpers { frame, hex }
+
+fn parse(body: Str) -> Request {
+  (request, size) = parse_frame(frame(body)) else panic("the frame is whole")
+  expect size == frame(body).size
+  request
+}
+
+expect parse("02 01 00000007 fffffffe") == :change(:add(:free_point(Position { x: 7, y: -2 })))
+
+test "part of a frame waits for the rest" {
+  whole = frame("02 01 00000007 fffffffe")
+  expect parse_frame(whole[..each(0..14)]) is none
+}
+
+test "a body has to be exactly one request" {
+  body = each("", "00", "ff", "02", "02 00", "02 01 00000007", "02 01 00000007 00000007 00")
+  expect parse(body) fails Malformed {}
+}
+
+// A length that's too large is refused before its body arrives.
+expect parse_frame(hex("00000041")) fails Malformed {}
+expect parse_frame(hex("ffffffff")) fails Malformed {}
+
+test "a damaged frame is read whole, awaited or refused" (at: u8, byte: u8) {
+  var input = frame("02 01 00000007 fffffffe")
+  input[Int(at) % input.size] = byte
+  parsed = parse_frame(input) catch Malformed(_) { return }
+  if parsed is some((_, size)) { expect size == input.size }
+}
