@@ -8,13 +8,24 @@ A *position* is `x: i32, y: i32`, in whole units of the plane, with y pointing u
 | Byte | Request | Fields | Answer |
 |-|-|-|-|
 | `02` | ADD | definition | DONE or REFUSED |
+| `03` | MOVE | id of a free point, position | DONE or REFUSED |
+| `04` | REDEFINE | id, definition | DONE or REFUSED |
+| `05` | REMOVE | id | DONE or REFUSED |
 
 A device may send many requests without waiting, and they're answered in order. A frame that isn't exactly one of these ends the connection.
 
 ### Definitions
-| Byte | Kind | Fields |
-|-|-|-|
-| `01` | Free point | position |
+| Byte | Kind | Role | Fields |
+|-|-|-|-|
+| `01` | Free point | point | position |
+| `02` | Midpoint | point | ids of two points |
+| `03` | Crossing | point | ids of two curves, branch |
+| `04` | Line | curve | ids of two points that it passes through. It has no ends |
+| `05` | Circle | curve | ids of three points: the center, and two that are a radius apart |
+
+For the circle around A through B, send A, A, B. A *branch* is `01` for the first crossing, `02` for the second, or `03` and the id of a point, for the one that's farther from that point.
+
+A definition may only name objects that are earlier than the one it defines, which means that their ids are smaller. REDEFINE keeps an object's id and role, and all that is built on it.
 
 ## What the server sends
 | Byte | Frame | Fields |
@@ -35,3 +46,8 @@ The empty construction is revision 0, and each edit that's done makes the next. 
 | REFUSED | Reason |
 |-|-|
 | 1 | The construction has 1000 objects, or every id has been used |
+| 2 | An id names no object |
+| 3 | A definition names the object itself, or a later one |
+| 4 | A point was given for a curve, or a curve for a point |
+| 5 | The object to move isn't a free point |
+| 6 | Another object is built on the one to remove |

@@ -1,11 +1,15 @@
 // The objects that callers have defined, and the rules for changing them.
-import ./definition { Definition, Id }
+import ./definition { Definition, Id, Parent, Position }
 
 pub const max_objects = 1000
 
-pub type Edit = | add(Definition)
+pub type Edit =
+  | add(Definition)
+  | move(id: Id, to: Position)
+  | redefine(id: Id, definition: Definition)
+  | remove(Id)
 
-pub type Refusal = full
+pub type Refusal = full | no_such_object | not_earlier | wrong_role | not_free | in_use
 
 pub type Construction {
   pub readonly revision: Size = 0,
@@ -15,6 +19,14 @@ pub type Construction {
 }
   claim @definitions.size <= max_objects
   claim every id, _ in @definitions { id <= @last_id }
+  // Each object is built on earlier ones, which still exist and have the roles that it needs.
+  claim every id, definition in @definitions {
+    every parent in definition.parents() { parent.id < id and provides(@definitions, parent) }
+  }
+
+spec fn provides(definitions: Map<Id, Definition>, parent: Parent) -> Bool {
+  definitions.get(parent.id) is some(found) and found.role() == parent.role
+}
 
 pub fn Construction.new() -> Construction { Construction {} }
 
@@ -24,6 +36,9 @@ pub fn Construction.apply(edit self, change: Edit) -> Id fails Refusal {
 
   id = match change {
     :add(definition) => @add(definition)
+    :move(id, to) => @move(id, to)
+    :redefine(id, definition) => @redefine(id, definition)
+    :remove(id) => @remove(id)
   }
 
   @revision += 1
@@ -33,7 +48,45 @@ pub fn Construction.apply(edit self, change: Edit) -> Id fails Refusal {
 fn Construction.add(edit self, definition: Definition) -> Id fails Refusal {
   if @definitions.size >= max_objects { fail Refusal.full }
   id = @last_id.checked_add(1) else fail Refusal.full
+  @check_parents(id, definition)
   @last_id = id
   @definitions[id] = definition
   id
+}
+
+fn Construction.move(edit self, id: Id, to: Position) -> Id fails Refusal {
+  if @find(id) is not :free_point(_) { fail Refusal.not_free }
+  @definitions[id] = :free_point(to)
+  id
+}
+
+// The object keeps its role, so that whatever is built on it still makes sense.
+fn Construction.redefine(edit self, id: Id, definition: Definition) -> Id fails Refusal {
+  if @find(id).role() != definition.role() { fail Refusal.wrong_role }
+  @check_parents(id, definition)
+  @definitions[id] = definition
+  id
+}
+
+fn Construction.remove(edit self, id: Id) -> Id fails Refusal {
+  if not @definitions.has(id) { fail Refusal.no_such_object }
+  if @is_in_use(id) { fail Refusal.in_use }
+  @definitions.swap_remove(id)
+  id
+}
+
+fn Construction.find(self, id: Id) -> Definition fails Refusal {
+  @definitions.get(id) else fail Refusal.no_such_object
+}
+
+fn Construction.check_parents(self, id: Id, definition: Definition) fails Refusal {
+  for parent in definition.parents() {
+    found = @find(parent.id)
+    if parent.id >= id { fail Refusal.not_earlier }
+    if found.role() != parent.role { fail Refusal.wrong_role }
+  }
+}
+
+fn Construction.is_in_use(self, id: Id) -> Bool {
+  @definitions.any((_, definition) => definition.parents().any(parent => parent.id == id))
 }

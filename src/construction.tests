@@ -1,16 +1,80 @@
-import ./definition { Position }
+import ./helpers { construction_of, point }
 
-const origin: Definition = :free_point(Position { x: 0, y: 0 })
+// Points 1 and 2, their midpoint 3, line 4, circle 5, their crossing 6, and a spare point 7.
+fn sample() -> Construction {
+  construction_of([
+    point(0, 0),
+    point(10, 0),
+    :midpoint(1, 2),
+    :line(1, 2),
+    :circle(3, 3, 2),
+    :crossing(4, 5, :first),
+    point(5, 5),
+  ])
+}
+
+fn refusal_of(change: Edit) -> Refusal? {
+  var construction = sample()
+  _ = construction.apply(change) catch refusal {
+    expect construction == sample()
+    return refusal
+  }
+
+  none
+}
+
+const origin = Position { x: 0, y: 0 }
+
+test "an object can't depend on itself, directly or through others" {
+  expect refusal_of(:add(:midpoint(1, 8))) == :no_such_object
+  expect refusal_of(:redefine(3, :midpoint(1, 3))) == :not_earlier
+  expect refusal_of(:redefine(1, :midpoint(2, 6))) == :not_earlier
+  expect refusal_of(:redefine(6, :crossing(4, 5, :away_from(6)))) == :not_earlier
+  expect refusal_of(:redefine(6, :crossing(4, 5, :away_from(2)))) is none
+}
+
+test "a later object is refused even where it would make no cycle" {
+  expect refusal_of(:redefine(3, :midpoint(1, 7))) == :not_earlier
+}
+
+test "points and curves can't stand in for each other" {
+  expect refusal_of(:add(each(:midpoint(1, 4), :line(5, 1), :circle(1, 2, 4)))) == :wrong_role
+  expect refusal_of(:add(:crossing(1, 4, :first))) == :wrong_role
+  expect refusal_of(:add(:crossing(4, 5, :away_from(4)))) == :wrong_role
+  expect refusal_of(:redefine(7, :line(1, 2))) == :wrong_role
+  expect refusal_of(:redefine(4, :circle(1, 1, 2))) is none
+}
+
+test "only a free point can be dragged" {
+  expect refusal_of(:move(each(3, 4, 5, 6), origin)) == :not_free
+  expect refusal_of(:move(each(1, 2, 7), origin)) is none
+}
+
+test "an object stays while anything is built on it" {
+  expect refusal_of(:remove(each(1, 2, 3, 4, 5))) == :in_use
+  expect refusal_of(:remove(each(6, 7))) is none
+}
+
+test "a removed object's id finds nothing, and isn't used again" {
+  var construction = sample()
+  _ = construction.apply(:remove(7))
+  expect construction.apply(:add(point(1, 1))) == 8
+  change: Edit = each(:move(7, origin), :redefine(7, point(0, 0)), :remove(7), :add(:line(1, 7)))
+  expect construction.apply(change) fails :no_such_object
+}
 
 test "a construction holds 1000 objects" {
   var construction = Construction()
-  for id in 1..=1000 { expect Int(construction.apply(:add(origin))) == id }
-  expect construction.apply(:add(origin)) fails :full
+  for id in 1..=1000 { expect Int(construction.apply(:add(point(0, 0)))) == id }
+  expect construction.apply(:add(point(0, 0))) fails :full
   expect construction.revision == 1000
+
+  _ = construction.apply(:remove(500))
+  expect construction.apply(:add(point(0, 0))) == 1001
 }
 
 test "ids run out, and don't start again" {
   var construction = Construction { last_id: 0xffff_fffe }
-  expect construction.apply(:add(origin)) == 0xffff_ffff
-  expect construction.apply(:add(origin)) fails :full
+  expect construction.apply(:add(point(0, 0))) == 0xffff_ffff
+  expect construction.apply(:add(point(0, 0))) fails :full
 }

@@ -19,6 +19,18 @@ test "devices add to one construction" with scenarios {
   })
 }
 
+test "a refusal gives its reason, and the connection goes on" with scenarios {
+  with_server(() => {
+    _ = send("ann", frame(add_point) + frame("02 02 00000001 00000001"))
+    expect send("ann", frame("05 00000003")) == frame("82 02")
+    expect send("ann", frame("04 00000002 02 00000001 00000002")) == frame("82 03")
+    expect send("ann", frame("02 03 00000001 00000002 01")) == frame("82 04")
+    expect send("ann", frame("03 00000002 00000000 00000000")) == frame("82 05")
+    expect send("ann", frame("05 00000001")) == frame("82 06")
+    expect send("ann", frame("05 00000002")) == frame("81 0000000000000003 00000002")
+  })
+}
+
 test "a malformed frame ends the connection, and nothing after it is done" with scenarios {
   with_server(() => {
     reply = write_bytes("ann", frame("7f") + frame(add_point), 1s)

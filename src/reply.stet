@@ -9,7 +9,14 @@ pub table Goodbye | code: u8 {
   shutting_down   | 4
 }
 
-table refusal_code(refusal: Refusal) -> u8 { :full => 1 }
+table refusal_code(refusal: Refusal) -> u8 {
+  :full           => 1
+  :no_such_object => 2
+  :not_earlier    => 3
+  :wrong_role     => 4
+  :not_free       => 5
+  :in_use         => 6
+}
 
 pub fn done(receipt: Receipt) -> List<u8> {
   var fields = List<u8>()

@@ -1,7 +1,7 @@
 // Reads the frames that devices send. PROTOCOL.md describes them.
 import cursor { Cursor }
 import ./construction { Edit }
-import ./definition { Definition, Position }
+import ./definition { Branch, Definition, Position }
 
 const length_size = 4
 const max_body_size = 64
@@ -25,6 +25,9 @@ pub fn parse_frame(input: [u8]) -> (Request, Size)? fails Malformed {
 fn read_request(edit body: Cursor) -> Request {
   match body.u8() {
     0x02 => :change(:add(read_definition(edit body)))
+    0x03 => :change(:move(body.be32(), read_position(edit body)))
+    0x04 => :change(:redefine(body.be32(), read_definition(edit body)))
+    0x05 => :change(:remove(body.be32()))
     else => fail Malformed {}
   }
 }
@@ -32,6 +35,19 @@ fn read_request(edit body: Cursor) -> Request {
 fn read_definition(edit body: Cursor) -> Definition {
   match body.u8() {
     1 => :free_point(read_position(edit body))
+    2 => :midpoint(body.be32(), body.be32())
+    3 => :crossing(body.be32(), body.be32(), read_branch(edit body))
+    4 => :line(body.be32(), body.be32())
+    5 => :circle(body.be32(), body.be32(), body.be32())
+    else => fail Malformed {}
+  }
+}
+
+fn read_branch(edit body: Cursor) -> Branch {
+  match body.u8() {
+    1 => :first
+    2 => :second
+    3 => :away_from(body.be32())
     else => fail Malformed {}
   }
 }

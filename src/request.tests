@@ -7,6 +7,16 @@ fn parse(body: Str) -> Request {
 }
 
 expect parse("02 01 00000007 fffffffe") == :change(:add(:free_point(Position { x: 7, y: -2 })))
+expect parse("02 02 00000001 00000002") == :change(:add(:midpoint(1, 2)))
+expect parse("02 03 00000001 00000002 01") == :change(:add(:crossing(1, 2, :first)))
+expect parse("02 03 00000001 00000002 02") == :change(:add(:crossing(1, 2, :second)))
+expect parse("02 03 00000001 00000002 03 00000009") == :change(:add(:crossing(1, 2, :away_from(9))))
+expect parse("02 03 00000001 00000002 04") fails Malformed {}
+expect parse("02 04 00000001 00000002") == :change(:add(:line(1, 2)))
+expect parse("02 05 00000001 00000002 00000003") == :change(:add(:circle(1, 2, 3)))
+expect parse("03 00000009 00000007 fffffffe") == :change(:move(9, Position { x: 7, y: -2 }))
+expect parse("04 00000009 04 00000001 00000002") == :change(:redefine(9, :line(1, 2)))
+expect parse("05 00000009") == :change(:remove(9))
 
 test "part of a frame waits for the rest" {
   whole = frame("02 01 00000007 fffffffe")
