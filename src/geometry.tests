@@ -1,0 +1,129 @@
+fn at(x: Int, y: Int) -> Point { Point { x: F64(x), y: F64(y) } }
+
+fn ruled(from: Point, to: Point) -> Curve { :line(line(from, to) else panic("no line")) }
+
+fn around(center: Point, radius: Int) -> Curve {
+  :circle(circle(center, at(0, 0), at(radius, 0)) else panic("no circle"))
+}
+
+fn meet_at(a: Curve, b: Curve, first: Point, second: Point) -> Bool {
+  found = crossings(a, b) else return false
+  distance(found.first, first) < 1e-9 and distance(found.second, second) < 1e-9
+}
+
+const x_axis: Curve = ruled(at(0, 0), at(1, 0))
+
+expect midpoint(at(1, 2), at(4, -2)) == Point { x: 2.5, y: 0.0 }
+expect line(at(3, 3), at(3, 3)) is none
+expect circle(at(0, 0), at(3, 3), at(3, 3)) is none
+
+test "lines cross once, unless they're parallel or the same" {
+  expect meet_at(x_axis, ruled(at(1, 1), at(3, 2)), at(-1, 0), at(-1, 0))
+  expect crossings(x_axis, ruled(at(5, 1), at(2, 1))) is none
+  expect crossings(x_axis, ruled(at(5, 0), at(2, 0))) is none
+}
+
+test "a line enters a circle at the first crossing, whichever is named first" {
+  round = around(at(10, 3), 5)
+  expect meet_at(x_axis, round, at(6, 0), at(14, 0))
+  expect meet_at(round, x_axis, at(6, 0), at(14, 0))
+  expect meet_at(ruled(at(1, 0), at(0, 0)), round, at(14, 0), at(6, 0))
+  expect meet_at(x_axis, around(at(10, 5), 5), at(10, 0), at(10, 0))
+  expect crossings(x_axis, around(at(10, 6), 5)) is none
+}
+
+test "two circles' first crossing is on the left" {
+  expect meet_at(around(at(0, 0), 5), around(at(8, 0), 5), at(4, 3), at(4, -3))
+  expect meet_at(around(at(8, 0), 5), around(at(0, 0), 5), at(4, -3), at(4, 3))
+}
+
+test "circles touch from outside and from inside" {
+  expect meet_at(around(at(0, 0), 5), around(at(8, 0), 3), at(5, 0), at(5, 0))
+  expect meet_at(around(at(0, 0), 5), around(at(2, 0), 3), at(5, 0), at(5, 0))
+  expect meet_at(around(at(2, 0), 3), around(at(0, 0), 5), at(5, 0), at(5, 0))
+}
+
+test "circles that are apart, nested or the same don't cross" {
+  other = each(around(at(9, 0), 3), around(at(1, 0), 3), around(at(0, 0), 3), around(at(0, 0), 5))
+  expect crossings(around(at(0, 0), 5), other) is none
+}
+
+test "the farther crossing is the first in a tie" {
+  both = Crossings { first: at(-4, 0), second: at(4, 0) }
+  expect both.farther_from(at(-1, 0)) == at(4, 0)
+  expect both.farther_from(at(1, 0)) == at(-4, 0)
+  expect both.farther_from(Point { x: -1e-13, y: 7.0 }) == at(-4, 0)
+}
+
+// On a small grid, whole numbers say exactly whether curves meet, and they often touch.
+type Small = Int where -6 <= it <= 6
+type Radius = Int where 1 <= it <= 8
+
+// The figure is tried as it is, enlarged, and in the far corner of the plane.
+table Setting | zoom: Int   | shift: Int {
+  plain       | 1           | 0
+  enlarged    | 100_000_000 | 0
+  far_away    | 1000        | 2_000_000_000
+}
+
+fn Setting.at(self, x: Int, y: Int) -> Point { at(x * @zoom + @shift, y * @zoom - @shift) }
+
+fn Setting.is_near(self, a: F64, b: F64) -> Bool { (a - b).abs() <= F64(@zoom) * 1e-8 }
+
+test "two circles agree with whole numbers" (
+  x: Small,
+  y: Small,
+  r: Radius,
+  s: Radius,
+  on: Setting,
+) {
+  (a, b) = (on.at(0, 0), on.at(x, y))
+  found = crossings(around(a, r * on.zoom), around(b, s * on.zoom))
+  (square, least, most) = (x * x + y * y, (r - s) * (r - s), (r + s) * (r + s))
+  expect (found is not none) == (square > 0 and least <= square <= most)
+
+  Crossings { first, second } = found else return
+  expect (first == second) == (square == least or square == most)
+  for point in [first, second] {
+    expect on.is_near(distance(point, a), F64(r * on.zoom))
+    expect on.is_near(distance(point, b), F64(s * on.zoom))
+  }
+
+  expect b.minus(a).cross(first.minus(second)) >= 0.0
+}
+
+test "a line and a circle agree with whole numbers" (
+  x: Small,
+  y: Small,
+  run: Small,
+  rise: Small,
+  r: Radius,
+  on: Setting,
+) {
+  straight = line(on.at(x, y), on.at(x + run, y + rise)) else return
+  found = crossings(:line(straight), around(on.at(0, 0), r * on.zoom))
+  spare = r * r * (run * run + rise * rise) - (x * rise - y * run).pow(2)
+  expect (found is not none) == (spare >= 0)
+
+  Crossings { first, second } = found else return
+  expect (first == second) == (spare == 0)
+  for point in [first, second] {
+    expect on.is_near(distance(point, on.at(0, 0)), F64(r * on.zoom))
+    expect on.is_near(point.minus(straight.from).cross(straight.direction()), 0.0)
+  }
+
+  expect second.minus(first).dot(at(run, rise)) >= 0.0
+}
+
+test "two lines agree with whole numbers" (n: [Small; 6], on: Setting) {
+  a = line(on.at(0, 0), on.at(n[0], n[1])) else return
+  b = line(on.at(n[2], n[3]), on.at(n[2] + n[4], n[3] + n[5])) else return
+  found = crossings(:line(a), :line(b))
+  expect (found is none) == (n[0] * n[5] == n[1] * n[4])
+
+  Crossings { first, second } = found else return
+  expect first == second
+  for each_line in [a, b] {
+    expect on.is_near(first.minus(each_line.from).cross(each_line.direction()), 0.0)
+  }
+}
