@@ -13,3 +13,7 @@
 5. Every coordinate that my calculator is sent fits its screen.
 6. If my calculator falls behind, it gets one combined change, and it holds nobody else up.
 7. A request that is refused changes nothing.
+
+## Other rules
+- Points coincide, and curves touch, when they're within 10^-12 units. Lines are parallel when they're within 10^-18 radians.
+- A crossing with a coordinate beyond 10^12 units has vanished.

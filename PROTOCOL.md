@@ -27,6 +27,17 @@ For the circle around A through B, send A, A, B. A *branch* is `01` for the firs
 
 A definition may only name objects that are earlier than the one it defines, which means that their ids are smaller. REDEFINE keeps an object's id and role, and all that is built on it.
 
+### Which crossing is which
+| Curves | First | Second |
+|-|-|-|
+| A line and a circle, in either order | Where the line enters the circle, heading from its first point toward its second | Where it leaves |
+| Two circles | On the left, looking from the first one's center to the other's | On the right |
+| Two lines, or curves that touch | The one place where they meet | The same |
+
+Branch `03` is for curves that share a known point, as when P is reflected by two circles through it. It stays on the other crossing even when P changes sides. If both are equally far, it's the first.
+
+An object is *undefined* while it's a crossing of curves that don't meet or that are the same curve, a line through coinciding points, a circle with no radius, or built on anything undefined. It keeps its id and definition, and returns as soon as it can.
+
 ## What the server sends
 | Byte | Frame | Fields |
 |-|-|-|

@@ -1,4 +1,4 @@
-fn at(x: Int, y: Int) -> Point { Point { x: F64(x), y: F64(y) } }
+fn at(x: Int, y: Int) -> Point { Point(F64(x), F64(y)) }
 
 fn ruled(from: Point, to: Point) -> Curve { :line(line(from, to) else panic("no line")) }
 
@@ -6,14 +6,16 @@ fn around(center: Point, radius: Int) -> Curve {
   :circle(circle(center, at(0, 0), at(radius, 0)) else panic("no circle"))
 }
 
+fn Real.is_near(self, whole: Int) -> Bool { @minus(Real(F64(whole))).to_float().abs() < 1e-18 }
+
 fn meet_at(a: Curve, b: Curve, first: Point, second: Point) -> Bool {
   found = crossings(a, b) else return false
-  distance(found.first, first) < 1e-9 and distance(found.second, second) < 1e-9
+  distance(found.first, first).is_near(0) and distance(found.second, second).is_near(0)
 }
 
 const x_axis: Curve = ruled(at(0, 0), at(1, 0))
 
-expect midpoint(at(1, 2), at(4, -2)) == Point { x: 2.5, y: 0.0 }
+expect midpoint(at(1, 2), at(4, -2)) == Point(2.5, 0.0)
 expect line(at(3, 3), at(3, 3)) is none
 expect circle(at(0, 0), at(3, 3), at(3, 3)) is none
 
@@ -52,7 +54,7 @@ test "the farther crossing is the first in a tie" {
   both = Crossings { first: at(-4, 0), second: at(4, 0) }
   expect both.farther_from(at(-1, 0)) == at(4, 0)
   expect both.farther_from(at(1, 0)) == at(-4, 0)
-  expect both.farther_from(Point { x: -1e-13, y: 7.0 }) == at(-4, 0)
+  expect both.farther_from(Point(-1e-13, 7.0)) == at(-4, 0)
 }
 
 // On a small grid, whole numbers say exactly whether curves meet, and they often touch.
@@ -67,8 +69,6 @@ table Setting | zoom: Int   | shift: Int {
 }
 
 fn Setting.at(self, x: Int, y: Int) -> Point { at(x * @zoom + @shift, y * @zoom - @shift) }
-
-fn Setting.is_near(self, a: F64, b: F64) -> Bool { (a - b).abs() <= F64(@zoom) * 1e-8 }
 
 test "two circles agree with whole numbers" (
   x: Small,
@@ -85,11 +85,11 @@ test "two circles agree with whole numbers" (
   Crossings { first, second } = found else return
   expect (first == second) == (square == least or square == most)
   for point in [first, second] {
-    expect on.is_near(distance(point, a), F64(r * on.zoom))
-    expect on.is_near(distance(point, b), F64(s * on.zoom))
+    expect distance(point, a).is_near(r * on.zoom)
+    expect distance(point, b).is_near(s * on.zoom)
   }
 
-  expect b.minus(a).cross(first.minus(second)) >= 0.0
+  expect b.minus(a).cross(first.minus(second)).to_float() >= 0.0
 }
 
 test "a line and a circle agree with whole numbers" (
@@ -108,11 +108,11 @@ test "a line and a circle agree with whole numbers" (
   Crossings { first, second } = found else return
   expect (first == second) == (spare == 0)
   for point in [first, second] {
-    expect on.is_near(distance(point, on.at(0, 0)), F64(r * on.zoom))
-    expect on.is_near(point.minus(straight.from).cross(straight.direction()), 0.0)
+    expect distance(point, on.at(0, 0)).is_near(r * on.zoom)
+    expect point.minus(straight.origin).cross(straight.direction).is_near(0)
   }
 
-  expect second.minus(first).dot(at(run, rise)) >= 0.0
+  expect second.minus(first).dot(at(run, rise)).to_float() >= 0.0
 }
 
 test "two lines agree with whole numbers" (n: [Small; 6], on: Setting) {
@@ -124,6 +124,6 @@ test "two lines agree with whole numbers" (n: [Small; 6], on: Setting) {
   Crossings { first, second } = found else return
   expect first == second
   for each_line in [a, b] {
-    expect on.is_near(first.minus(each_line.from).cross(each_line.direction()), 0.0)
+    expect first.minus(each_line.origin).cross(each_line.direction).is_near(0)
   }
 }

@@ -1,0 +1,69 @@
+// Works out where every object of a construction is.
+import ./construction { Construction }
+import ./definition { Branch, Definition, Id, Kind }
+import ./geometry { Curve, Point }
+
+// A crossing beyond this has vanished. Lines that are all but parallel, built on one another, could
+// otherwise reach numbers too large to draw accurately, or infinity.
+const horizon = 1e12
+
+pub type Shape = point(Point) | curve(Curve)
+
+// An object that's undefined has no shape.
+pub data Object { kind: Kind, shape: Shape? }
+
+// One revision of a construction. Only `solve` makes a Figure, and nothing changes one.
+pub type Figure { pub readonly revision: Size, pub readonly objects: Map<Id, Object> }
+
+// Starts from nothing each time, so the figure doesn't depend on how the points got where they are.
+pub fn solve(construction: Construction) -> Figure {
+  claim result.revision == construction.revision
+
+  var objects = Map<Id, Object>()
+  for id in construction.definitions.keys().sorted() {  // Parents have smaller ids.
+    definition = construction.definitions.get(id) else panic("the id is one of the keys")
+    objects[id] = Object { kind: definition.kind(), shape: place(definition, objects) }
+  }
+
+  Figure { revision: construction.revision, objects }
+}
+
+// Returns none if a parent is undefined, or if there's no such shape where the parents are now.
+fn place(definition: Definition, objects: Map<Id, Object>) -> Shape? {
+  match definition {
+    :free_point(position) => :point(Point(F64(position.x), F64(position.y)))
+    :midpoint(a, b) => :point(geometry.midpoint(try point(objects, a), try point(objects, b)))
+    :crossing(a, b, branch) => :point(try place_crossing(a, b, branch, objects))
+    :line(from, to) =>
+      :curve(:line(try geometry.line(try point(objects, from), try point(objects, to))))
+    :circle(center, from, to) => {
+      (start, end) = (try point(objects, from), try point(objects, to))
+      :curve(:circle(try geometry.circle(try point(objects, center), start, end)))
+    }
+  }
+}
+
+fn place_crossing(a: Id, b: Id, branch: Branch, objects: Map<Id, Object>) -> Point? {
+  both = try geometry.crossings(try curve(objects, a), try curve(objects, b))
+  chosen = match branch {
+    :first => both.first
+    :second => both.second
+    :away_from(other) => both.farther_from(try point(objects, other))
+  }
+
+  if chosen.largest_coordinate() <= horizon { chosen } else { none }
+}
+
+fn point(objects: Map<Id, Object>, id: Id) -> Point? {
+  :point(found) = try placed(objects, id).shape else panic("a construction checks roles")
+  found
+}
+
+fn curve(objects: Map<Id, Object>, id: Id) -> Curve? {
+  :curve(found) = try placed(objects, id).shape else panic("a construction checks roles")
+  found
+}
+
+fn placed(objects: Map<Id, Object>, id: Id) -> read Object {
+  objects.get(id) else panic("a parent is placed before its children")
+}

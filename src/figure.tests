@@ -1,0 +1,176 @@
+import math { tau }
+import ./definition { Position }
+import ./helpers
+
+fn figure_of(definitions: [Definition]) -> Figure { solve(helpers.construction_of(definitions)) }
+
+fn distance(a: Point, b: Point) -> F64 { geometry.distance(a, b).to_float() }
+
+fn free(x: Int, y: Int) -> Definition { helpers.point(i32(x), i32(y)) }
+
+fn Construction.drag(edit self, id: Id, x: Int, y: Int) -> Figure {
+  _ = @apply(:move(id, Position { x: i32(x), y: i32(y) }))
+  solve(self)
+}
+
+fn Figure.undefined(self) -> List<Id> {
+  @objects.filter_map((id, object) => if object.shape is none { id } else { none })
+}
+
+fn Figure.at(self, id: Id) -> Point { point(@objects, id) else panic("the point is undefined") }
+
+fn Figure.has_point(self, id: Id, x: Int, y: Int) -> Bool {
+  distance(@at(id), Point(F64(x), F64(y))) < 1e-12
+}
+
+// Circles 5 and 6 have radius 500, and centers 1 and 2. They cross at 7 and 8.
+fn two_circles() -> Construction {
+  helpers.construction_of([
+    free(0, 0),
+    free(800, 0),
+    free(0, -1000),
+    free(500, -1000),
+    :circle(1, 3, 4),
+    :circle(2, 3, 4),
+    :crossing(5, 6, :first),
+    :crossing(5, 6, :second),
+    :line(7, 8),
+    :line(1, 2),
+    :crossing(9, 10, :first),
+    :midpoint(11, 1),
+    :circle(1, 1, 12),
+    :crossing(5, 10, :away_from(7)),
+    :midpoint(1, 2),
+  ])
+}
+
+test "all that is built on a vanished crossing is undefined, and returns with it" {
+  var construction = two_circles()
+  before = solve(construction)
+  expect before.undefined() == []
+  expect before.has_point(7, 400, 300) and before.has_point(8, 400, -300)
+  expect before.has_point(11, 400, 0) and before.has_point(12, 200, 0)
+
+  expect construction.drag(2, 1001, 0).undefined() == [7, 8, 9, 11, 12, 13, 14]
+  expect construction.drag(2, 0, 0).undefined() == [7, 8, 9, 10, 11, 12, 13, 14]
+
+  // Circles that touch have both crossings, but there's no line through them.
+  expect construction.drag(2, 1000, 0).undefined() == [9, 11, 12, 13]
+  expect construction.drag(2, 800, 0).objects == before.objects
+}
+
+test "crossings don't trade places as one circle is dragged around the other" {
+  var construction = two_circles(), last = solve(construction)
+  for step in 1..=720 {
+    angle = tau * F64(step) / 360.0
+    x = (800.0 * angle.cos()).round().to_int() else panic("it's small")
+    y = (800.0 * angle.sin()).round().to_int() else panic("it's small")
+    next = construction.drag(2, x, y)
+    expect distance(next.at(7), last.at(7)) < 12.0 and distance(next.at(8), last.at(8)) < 12.0
+    last = next
+  }
+}
+
+test "a crossing that vanishes on one side of the figure comes back as itself on the other" {
+  var construction = two_circles()
+  for (x, y) in [(2000, 0), (0, 2000), (-2000, 0)] { _ = construction.drag(2, x, y) }
+  figure = construction.drag(2, -800, 0)
+  expect figure.has_point(7, -400, -300) and figure.has_point(8, -400, 300)
+}
+
+test "a reflection follows its point through the mirror" {
+  var construction = helpers.construction_of([
+    free(0, 0),
+    free(100, 0),
+    free(30, 40),
+    :circle(1, 1, 3),
+    :circle(2, 2, 3),
+    :crossing(4, 5, :away_from(3)),
+  ])
+  for y in -40..=40 { expect construction.drag(3, 30, y).has_point(6, 30, -y) }
+}
+
+test "objects are placed in order after a removal" {
+  var construction = helpers.construction_of([free(9, 9), free(0, 0), free(4, 2), :midpoint(2, 3)])
+  _ = construction.apply(:remove(1))
+  expect solve(construction).has_point(4, 2, 1)
+}
+
+test "a crossing beyond the horizon has vanished" {
+  var construction = helpers.construction_of([
+    free(0, 0),
+    free(1_000_000, 0),
+    free(0, 1_000_001),
+    free(999_999, 1_000_000),
+    :line(1, 2),
+    :line(3, 4),
+    :crossing(5, 6, :first),
+  ])
+  expect solve(construction).has_point(7, 999_999_999_999, 0)
+  expect construction.drag(4, 1_000_000, 1_000_000).undefined() == [7]
+}
+
+type Coordinate = Int where -2000 <= it <= 2000
+type Zoom = Int where 0 <= it <= 6
+
+// Returns three free points, or none if they're in a line.
+fn triangle(n: [Coordinate; 6], zoom: Zoom) -> List<Definition>? {
+  if (n[2] - n[0]) * (n[5] - n[1]) == (n[3] - n[1]) * (n[4] - n[0]) { return none }
+  List.filled_by(3, i => free(n[2 * i] * 10.pow(zoom), n[2 * i + 1] * 10.pow(zoom)))
+}
+
+fn has_a_tangent(corners: [Definition]) -> Bool {
+  figure = figure_of(
+    corners + [
+      :circle(1, 1, 3),
+      :circle(2, 2, 3),
+      :crossing(4, 5, :away_from(3)),
+      :midpoint(3, 6),  // This is the foot of the perpendicular from 3 to the line through 1 and 2.
+      :circle(3, 3, 7),
+      :line(1, 2),
+      :crossing(8, 9, :first),
+      :crossing(8, 9, :second),
+    ]
+  )
+
+  figure.at(10) == figure.at(11)
+}
+
+fn has_parallels(corners: [Definition]) -> Bool {
+  // Lines 11 and 12 are both perpendicular to the side from 1 to 2.
+  figure = figure_of(
+    corners + [
+      :circle(1, 1, 3),
+      :circle(2, 2, 3),
+      :circle(1, 1, 2),
+      :circle(2, 2, 1),
+      :crossing(4, 5, :away_from(3)),
+      :crossing(6, 7, :first),
+      :crossing(6, 7, :second),
+      :line(3, 8),
+      :line(9, 10),
+      :crossing(11, 12, :first),
+    ]
+  )
+
+  figure.undefined() == [13]
+}
+
+test "constructed tangents touch and parallels never cross" (n: [Coordinate; 6], zoom: Zoom) {
+  corners = triangle(n, zoom) else return
+  expect has_a_tangent(corners) and has_parallels(corners)
+}
+
+// Plain floats failed on the first three. The others are the thinnest that there are at this size.
+test "that holds in thin triangles too" {
+  n: [Coordinate; 6] = each(
+    [1, 0, 0, 0, -707, 1],
+    [0, 1, 1, 1, 708, 0],
+    [1, 0, 0, 0, -150, 1],
+    [-2000, -2000, -1999, -1999, 2000, 1999],
+    [-2000, -2000, 0, -1, 1999, 1997],
+    [-2000, -2000, 2000, 1999, 1999, 1998],
+  )
+  corners = triangle(n, each(0, 3, 6)) else panic("these aren't in a line")
+  expect has_a_tangent(corners) and has_parallels(corners)
+}
