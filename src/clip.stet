@@ -1,0 +1,85 @@
+// Turns a shape into strokes of whole pixels, and leaves out what's off the screen.
+import ./figure { Shape }
+import ./geometry { Line, Point }
+import ./screen { Pixel, Screen, Side, Stroke, View }
+
+// How far the screen reaches past the centers of its outer pixels. It's just under half a pixel, so
+// that a place on the very edge rounds to a pixel that's on the screen.
+const margin = 0.49
+
+// A place that's measured in pixels, but isn't rounded yet, and may be far off the screen.
+data Spot { x: F64, y: F64 }
+
+// The numbers from `low` to `high`. There are none if `low` is the greater.
+data Span { low: F64, high: F64 }
+
+pub fn draw(shape: Shape, screen: Screen, view: View) -> List<Stroke> {
+  claim screen.fits(result)
+
+  match shape {
+    :point(point) => draw_point(locate(point, view), screen)
+    :curve(:line(line)) => draw_line(line, screen, view)
+    :curve(:circle(_)) => []
+  }
+}
+
+fn draw_point(spot: Spot, screen: Screen) -> List<Stroke> {
+  is_visible = extent(screen.width).has(spot.x) and extent(screen.height).has(spot.y)
+  if is_visible { [[nearest_pixel(spot, screen)]] } else { [] }
+}
+
+fn draw_line(line: Line, screen: Screen, view: View) -> List<Stroke> {
+  // Floats are accurate enough from here on, since this is near the screen if any of the line is.
+  start = locate(line.point_nearest(corner(view)), view)
+  step = Spot { x: line.direction.x.to_float(), y: -line.direction.y.to_float() }
+  across = steps_within(extent(screen.width), start.x, step.x)
+  visible = across.overlap(steps_within(extent(screen.height), start.y, step.y))
+  if visible.is_empty() { return [] }
+
+  [
+    [visible.low, visible.high].map(
+      steps => nearest_pixel(
+        Spot { x: start.x + steps * step.x, y: start.y + steps * step.y },
+        screen,
+      )
+    ),
+  ]
+}
+
+// Returns each t for which `start + t * step` is within `span`.
+fn steps_within(span: Span, start: F64, step: F64) -> Span {
+  if step == 0.0 {
+    end = if span.has(start) { F64.infinity() } else { -F64.infinity() }
+    return Span { low: -end, high: end }
+  }
+
+  (a, b) = ((span.low - start) / step, (span.high - start) / step)
+  Span { low: min(a, b), high: max(a, b) }
+}
+
+fn corner(view: View) -> Point { Point(F64(view.corner.x), F64(view.corner.y)) }
+
+fn locate(point: Point, view: View) -> Spot {
+  offset = point.minus(corner(view))
+  scale = F64(view.units_per_pixel)
+  Spot { x: offset.x.to_float() / scale, y: -offset.y.to_float() / scale }
+}
+
+// The spot has been clipped already. The clamp only makes sure that rounding can't undo that.
+fn nearest_pixel(spot: Spot, screen: Screen) -> Pixel {
+  claim screen.has(result)
+
+  x = spot.x.round().to_int_clamped(0, screen.width - 1)
+  y = spot.y.round().to_int_clamped(0, screen.height - 1)
+  Pixel { x: u16(x), y: u16(y) }
+}
+
+fn extent(side: Side) -> Span { Span { low: -margin, high: F64(side - 1) + margin } }
+
+fn Span.has(self, value: F64) -> Bool { @low <= value <= @high }
+
+fn Span.is_empty(self) -> Bool { @low > @high }
+
+fn Span.overlap(self, other: Span) -> Span {
+  Span { low: max(@low, other.low), high: min(@high, other.high) }
+}

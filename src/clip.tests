@@ -1,0 +1,103 @@
+import ./definition { Position }
+import ./geometry
+
+// Its pixels are 10 units wide, and the plane's origin is at pixel (48, 32).
+const calculator = Screen { width: 96, height: 64 }
+const centered = View { corner: Position { x: -480, y: 320 }, units_per_pixel: 10 }
+
+fn at(x: Int, y: Int) -> Point { Point(F64(x), F64(y)) }
+
+fn ruled(from: Point, to: Point) -> Shape {
+  :curve(:line(geometry.line(from, to) else panic("no line")))
+}
+
+fn drawn(shape: Shape) -> Text {
+  strokes = draw(shape, calculator, centered)
+  strokes.map(stroke => stroke.map(pixel => "{pixel.x},{pixel.y}").join(" ")).join("; ")
+}
+
+test "a point is the nearest pixel, if the screen has that" {
+  expect drawn(:point(at(0, 0))) == "48,32"
+  expect drawn(:point(at(14, 16))) == "49,30"
+  expect drawn(:point(at(-484, 324))) == "0,0"
+  expect drawn(:point(at(474, -314))) == "95,63"
+  expect drawn(:point(each(at(-486, 0), at(476, 0), at(0, 326), at(0, -316)))) == ""
+}
+
+test "a line runs from edge to edge, in its own direction" {
+  expect drawn(ruled(at(0, 0), at(1, 0))) == "0,32 95,32"
+  expect drawn(ruled(at(0, 0), at(0, 1))) == "48,63 48,0"
+  expect drawn(ruled(at(0, 0), at(1, 1))) == "17,63 80,0"
+  expect drawn(ruled(at(470, 320), at(471, 319))) == "95,0 95,0"
+}
+
+test "a line that misses the screen isn't drawn" {
+  expect drawn(ruled(at(0, 330), at(1, 330))) == ""
+  expect drawn(ruled(at(-490, 0), at(-490, 1))) == ""
+  expect drawn(ruled(at(480, 330), at(481, 329))) == ""
+}
+
+test "a line is accurate when its points are close together and far away" {
+  expect drawn(ruled(at(999_999_999_999, 999_999_999_999), at(10.pow(12), 10.pow(12))))
+    == "17,63 80,0"
+}
+
+type SmallSide = Int where 1 <= it <= 40
+type Near = Int where -300 <= it <= 300
+type Zoom = u32 where 1 <= it <= 12
+
+fn Pixel.spot(self) -> Spot { Spot { x: F64(@x), y: F64(@y) } }
+
+fn gap_to_segment(spot: Spot, a: Spot, b: Spot) -> F64 {
+  (run, rise) = (b.x - a.x, b.y - a.y)
+  along = ((spot.x - a.x) * run + (spot.y - a.y) * rise) / max(run * run + rise * rise, 1.0)
+  share = along.clamp(0.0, 1.0)
+  (a.x + share * run - spot.x).hypot(a.y + share * rise - spot.y)
+}
+
+// Compares strokes with the true curve, whose distance from a spot is `gap`, in both directions.
+// All of each stroke has to be within a pixel of the curve. And where the curve passes through the
+// screen near a pixel's center, a stroke has to be near too.
+fn expect_faithful(strokes: [Stroke], screen: Screen, gap: fn(Spot) -> F64) {
+  var segments = List<(Spot, Spot)>()
+  for stroke in strokes {
+    for i, pixel in stroke {
+      expect pixel.x < screen.width and pixel.y < screen.height
+      segments.push((stroke[max(i - 1, 0)].spot(), pixel.spot()))
+    }
+  }
+
+  for (a, b) in segments {
+    for share in [0.0, 0.25, 0.5, 0.75, 1.0] {
+      expect gap(Spot { x: a.x + share * (b.x - a.x), y: a.y + share * (b.y - a.y) }) <= 1.0
+    }
+  }
+
+  for x in 0..screen.width {
+    for y in 0..screen.height {
+      spot = Spot { x: F64(x), y: F64(y) }
+      if gap(spot) > 0.48 { continue }
+      expect segments.any(((a, b)) => gap_to_segment(spot, a, b) <= 1.48)
+    }
+  }
+}
+
+test "a line's stroke follows the line" (
+  n: [Near; 4],
+  width: SmallSide,
+  height: SmallSide,
+  corner: Position,
+  zoom: Zoom,
+) {
+  // The four numbers are measured from the view's corner, to the right and down.
+  (run, rise) = (F64(n[2]), F64(n[3]))
+  if run == 0.0 and rise == 0.0 { return }
+  (x, y) = (Int(corner.x) + n[0], Int(corner.y) - n[1])
+  screen = Screen { width, height }
+  view = View { corner, units_per_pixel: zoom }
+  strokes = draw(ruled(at(x, y), at(x + n[2], y - n[3])), screen, view)
+  expect_faithful(strokes, screen, spot => {
+    (right, down) = (spot.x - F64(n[0]) / F64(zoom), spot.y - F64(n[1]) / F64(zoom))
+    (right * rise - down * run).abs() / run.hypot(rise)
+  })
+}
