@@ -1,11 +1,17 @@
 // Turns a shape into strokes of whole pixels, and leaves out what's off the screen.
 import ./figure { Shape }
-import ./geometry { Line, Point }
+import ./geometry { Circle, Line, Point }
 import ./screen { Pixel, Screen, Side, Stroke, View }
 
 // How far the screen reaches past the centers of its outer pixels. It's just under half a pixel, so
 // that a place on the very edge rounds to a pixel that's on the screen.
 const margin = 0.49
+
+// How many pixels a chord may stray from the arc that it stands for, before its ends are rounded.
+const max_sag = 0.25
+
+// The signs of x and y in each quarter of a circle.
+const quarters: [(F64, F64); 4] = [(1.0, -1.0), (-1.0, -1.0), (-1.0, 1.0), (1.0, 1.0)]
 
 // A place that's measured in pixels, but isn't rounded yet, and may be far off the screen.
 data Spot { x: F64, y: F64 }
@@ -19,7 +25,7 @@ pub fn draw(shape: Shape, screen: Screen, view: View) -> List<Stroke> {
   match shape {
     :point(point) => draw_point(locate(point, view), screen)
     :curve(:line(line)) => draw_line(line, screen, view)
-    :curve(:circle(_)) => []
+    :curve(:circle(circle)) => draw_circle(circle, screen, view)
   }
 }
 
@@ -44,6 +50,45 @@ fn draw_line(line: Line, screen: Screen, view: View) -> List<Stroke> {
       )
     ),
   ]
+}
+
+// A circle can't be sent as a center and a radius, since its center may be off the screen.
+fn draw_circle(circle: Circle, screen: Screen, view: View) -> List<Stroke> {
+  center = locate(circle.center, view)
+  radius = circle.radius.to_float() / F64(view.units_per_pixel)
+  quarters.filter_map(
+    ((x, y)) => draw_quarter(center, Spot { x: x * radius, y: y * radius }, screen)
+  )
+}
+
+// Draws the spots at `center + reach * (cos, sin)` of the angles up to a right angle. Neither
+// coordinate turns back along the way, so the part that's on the screen is in one piece.
+fn draw_quarter(center: Spot, reach: Spot, screen: Screen) -> Stroke? {
+  unit = Span { low: 0.0, high: 1.0 }
+  cosines = unit.overlap(steps_within(extent(screen.width), center.x, reach.x))
+  sines = unit.overlap(steps_within(extent(screen.height), center.y, reach.y))
+  if cosines.is_empty() or sines.is_empty() { return none }
+  across = Span { low: cosines.high.acos(), high: cosines.low.acos() }
+  angles = across.overlap(Span { low: sines.low.asin(), high: sines.high.asin() })
+  if angles.is_empty() { return none }
+
+  sweep = angles.high - angles.low
+  chords = chord_count(sweep, reach.x.abs())
+  var stroke = List.filled_by(chords + 1, i => {
+    angle = angles.low + sweep * F64(i) / F64(chords)
+    spot = Spot { x: center.x + reach.x * angle.cos(), y: center.y + reach.y * angle.sin() }
+    nearest_pixel(spot, screen)
+  })
+
+  stroke.dedup()
+  stroke
+}
+
+// A chord across an angle a sags by at most radius * a² / 8. The most that any arc needs is about
+// 40 chords, since a larger circle is flatter, and less of it is on the screen.
+fn chord_count(sweep: F64, radius: F64) -> Int {
+  needed = (sweep * (radius / (8.0 * max_sag)).sqrt()).ceil()
+  max(1, needed.to_int(0, 100) else panic("an arc on a screen needs few chords"))
 }
 
 // Returns each t for which `start + t * step` is within `span`.

@@ -11,6 +11,10 @@ fn ruled(from: Point, to: Point) -> Shape {
   :curve(:line(geometry.line(from, to) else panic("no line")))
 }
 
+fn through(center: Point, point: Point) -> Shape {
+  :curve(:circle(geometry.circle(center, center, point) else panic("no circle")))
+}
+
 fn drawn(shape: Shape) -> Text {
   strokes = draw(shape, calculator, centered)
   strokes.map(stroke => stroke.map(pixel => "{pixel.x},{pixel.y}").join(" ")).join("; ")
@@ -40,6 +44,26 @@ test "a line that misses the screen isn't drawn" {
 test "a line is accurate when its points are close together and far away" {
   expect drawn(ruled(at(999_999_999_999, 999_999_999_999), at(10.pow(12), 10.pow(12))))
     == "17,63 80,0"
+}
+
+test "a circle is a stroke for each quarter that shows" {
+  expect drawn(through(at(0, 0), at(30, 0)))
+    == "51,32 50,30 48,29; 45,32 46,30 48,29; 45,32 46,34 48,35; 51,32 50,34 48,35"
+  expect drawn(through(at(-490, 330), at(-490, 300))) == "2,0 1,1 0,2"
+}
+
+test "a circle that's beside the screen, or all around it, isn't drawn" {
+  expect drawn(through(at(1000, 0), at(480, 0))) == ""
+  expect drawn(through(at(0, 0), at(600, 0))) == ""
+}
+
+test "a circle that's smaller than a pixel is a dot" {
+  expect drawn(through(at(0, 0), at(1, 0))) == "48,32; 48,32; 48,32; 48,32"
+}
+
+test "a vast circle is as straight as a line" {
+  expect drawn(through(at(0, -(10.pow(12))), at(0, 0))) == "95,32 48,32; 0,32 48,32"
+  expect drawn(through(at(10.pow(12), -(10.pow(12))), at(0, 0))) == "17,63 80,0"
 }
 
 type SmallSide = Int where 1 <= it <= 40
@@ -100,4 +124,38 @@ test "a line's stroke follows the line" (
     (right, down) = (spot.x - F64(n[0]) / F64(zoom), spot.y - F64(n[1]) / F64(zoom))
     (right * rise - down * run).abs() / run.hypot(rise)
   })
+}
+
+type Magnitude = Int where 0 <= it <= 9
+
+// The circle passes through a point that's near the screen, and its center may be very far away.
+test "a circle's strokes follow the circle" (
+  n: [Near; 4],
+  far: Magnitude,
+  width: SmallSide,
+  height: SmallSide,
+  zoom: Zoom,
+) {
+  if n[2] == 0 and n[3] == 0 { return }
+  (run, rise) = (n[2] * 10.pow(far), n[3] * 10.pow(far))
+  screen = Screen { width, height }
+  view = View { corner: Position { x: 0, y: 0 }, units_per_pixel: zoom }
+  strokes = draw(through(at(n[0] + run, -n[1] - rise), at(n[0], -n[1])), screen, view)
+  expect_faithful(strokes, screen, spot => {
+    (right, down) = (spot.x * F64(zoom) - F64(n[0] + run), spot.y * F64(zoom) - F64(n[1] + rise))
+    (right.hypot(down) - F64(run).hypot(F64(rise))).abs() / F64(zoom)
+  })
+}
+
+test "circles of all sizes are drawn on the largest screen, in short strokes" {
+  screen = Screen { width: 1024, height: 1024 }
+  view = View { corner: Position { x: 0, y: 0 }, units_per_pixel: 1 }
+  (center, radius) = each((512, 511), (512, 600), (0, 1023), (-200, 1230), (-9000, 13_500))
+  strokes = draw(through(at(center, -center), at(center + radius, -center)), screen, view)
+  expect strokes.all(stroke => stroke.size <= 41)
+  expect_faithful(
+    strokes,
+    screen,
+    spot => ((spot.x - F64(center)).hypot(spot.y - F64(center)) - F64(radius)).abs(),
+  )
 }
