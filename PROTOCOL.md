@@ -4,15 +4,22 @@ A device keeps one TCP connection open. Each frame, in either direction, is a `u
 
 A *position* is `x: i32, y: i32`, in whole units of the plane, with y pointing up. An *id* is a `u32`.
 
+A *view* is the position at the center of the screen's top left pixel, and then `scale: u32`, the units in a pixel, which is at least 1. So pixel (x, y) is at (left + x × scale, top − y × scale). A device that starts at a scale of 100 or so has room to zoom in.
+
 ## What a device sends
 | Byte | Request | Fields | Answer |
 |-|-|-|-|
+| `01` | HELLO | the letters `GEO1`, `width: u16`, `height: u16`, view | The first FIGURE |
 | `02` | ADD | definition | DONE or REFUSED |
 | `03` | MOVE | id of a free point, position | DONE or REFUSED |
 | `04` | REDEFINE | id, definition | DONE or REFUSED |
 | `05` | REMOVE | id | DONE or REFUSED |
+| `06` | NEXT | | A FIGURE, once there's a newer one |
+| `07` | LOOK | view | VIEW SET |
 
-A device may send many requests without waiting, and they're answered in order. A frame that isn't exactly one of these ends the connection.
+HELLO comes first, and only once. The width and height are from 1 to 1024 pixels. A frame that isn't exactly one of these, or is out of range, ends the connection.
+
+A device may send many requests without waiting. DONE, REFUSED and VIEW SET come in the order of their requests, and a FIGURE may come anywhere among them.
 
 ### Definitions
 | Byte | Kind | Role | Fields |
@@ -44,6 +51,8 @@ An object is *undefined* while it's a crossing of curves that don't meet or that
 | `80` | GOODBYE | `reason: u8`. The connection then closes |
 | `81` | DONE | `revision: u64`, and the id of the object |
 | `82` | REFUSED | `reason: u8`. Nothing has changed |
+| `83` | FIGURE | `revision: u64`, a `u16` count and that many ids to remove, a `u16` count and that many items |
+| `84` | VIEW SET | Each later FIGURE is drawn in the new view |
 
 The empty construction is revision 0, and each edit that's done makes the next. Ids count up from 1, and are never used again.
 
@@ -62,3 +71,10 @@ The empty construction is revision 0, and each edit that's done makes the next. 
 | 4 | A point was given for a curve, or a curve for a point |
 | 5 | The object to move isn't a free point |
 | 6 | Another object is built on the one to remove |
+
+### Figures
+A FIGURE is the difference between the one before it, or an empty screen, and the latest revision. Apply all of it, draw the screen, and then send NEXT. The server sends no other FIGURE until then, so a slow device skips the revisions in between. Sending NEXT twice is the same as sending it once. A FIGURE is sent for a new revision or view even if nothing on the screen differs.
+
+An *item* adds or replaces one object. It's the object's id, its kind's byte, and a `u8` count of strokes. The count is 0 if the object is off the screen, and `ff`, with no strokes, if it's undefined.
+
+A *stroke* is a `u8` count of pixels, each `x: u16, y: u16` from the top left, to be joined with straight lines. Always, x < width and y < height. A point is one stroke of one pixel, a line is one of two, and a circle has a stroke for each quarter that shows.

@@ -1,8 +1,11 @@
 // These tests run the real main on a simulated network and clock.
 import tasks
-import server/scenarios { checkpoint, send_sigterm, write_bytes }
+import server/scenarios { checkpoint, send_sigterm, wait, write_bytes }
 import ./helpers { frame, hex }
 
+// The screen is 96 by 64, its top left pixel is at (-48, 32), and each pixel is one unit.
+const hello = "01 47454f31 0060 0040 ffffffd0 00000020 00000001"
+const next = "06"
 const add_point = "02 01 00000007 fffffffe"
 
 fn with_server(scenario: fn()) {
@@ -12,8 +15,16 @@ fn with_server(scenario: fn()) {
 // Sends bytes on the named connection, and returns what arrives within a second.
 fn send(connection: Str, bytes: [u8]) -> List<u8> { write_bytes(connection, bytes, 1s).bytes() }
 
+// Each of these devices gets the empty figure, and no other until it asks.
+fn join(devices: [Str]) {
+  for device in devices {
+    expect send(device, frame(hello)) == frame("83 0000000000000000 0000 0000")
+  }
+}
+
 test "devices add to one construction" with scenarios {
   with_server(() => {
+    join(["ann", "bob"])
     expect send("ann", frame(add_point)) == hex("0000000d 81 0000000000000001 00000001")
     expect send("bob", frame(add_point)) == hex("0000000d 81 0000000000000002 00000002")
   })
@@ -21,6 +32,7 @@ test "devices add to one construction" with scenarios {
 
 test "a refusal gives its reason, and the connection goes on" with scenarios {
   with_server(() => {
+    join(["ann"])
     _ = send("ann", frame(add_point) + frame("02 02 00000001 00000001"))
     expect send("ann", frame("05 00000003")) == frame("82 02")
     expect send("ann", frame("04 00000002 02 00000001 00000002")) == frame("82 03")
@@ -33,7 +45,8 @@ test "a refusal gives its reason, and the connection goes on" with scenarios {
 
 test "a malformed frame ends the connection, and nothing after it is done" with scenarios {
   with_server(() => {
-    reply = write_bytes("ann", frame("7f") + frame(add_point), 1s)
+    join(["ann", "bob"])
+    reply = write_bytes("ann", frame(each("7f", hello)) + frame(add_point), 1s)
     expect reply.bytes() == frame("80 01") and reply.is_closed()
     expect send("bob", frame(add_point)) == frame("81 0000000000000001 00000001")
   })
@@ -41,6 +54,7 @@ test "a malformed frame ends the connection, and nothing after it is done" with 
 
 test "devices that add at once each get an id of their own" with scenarios {
   with_server(() => {
+    join(["device-0", "device-1", "device-2"])
     replies =
       simulate(only: [], () => tasks.map_index(3, i => send("device-{i}", frame(add_point))))
     expect replies.sorted()
@@ -48,9 +62,66 @@ test "devices that add at once each get an id of their own" with scenarios {
   })
 }
 
+test "a connection has to begin with a hello, and soon" with scenarios {
+  with_server(() => {
+    reply = write_bytes("ann", frame(add_point), 1s)
+    expect reply.bytes() == frame("80 01") and reply.is_closed()
+
+    expect send("bob", frame(hello)[..5]) == []
+    wait(2m)
+    expect send("bob", []) == frame("80 03")
+  })
+}
+
+test "a device that's ready is sent the next revision, however long it has waited" with scenarios {
+  with_server(() => {
+    join(["ann", "bob"])
+    expect send("bob", frame(next)) == []
+    wait(2h)
+    _ = send("ann", frame(add_point))
+    expect send("bob", []) == frame("83 0000000000000001 0000 0001 00000001 01 01 01 0037 0022")
+  })
+}
+
+test "asking twice doesn't bring two figures" with scenarios {
+  with_server(() => {
+    join(["ann", "bob"])
+    _ = send("bob", frame(next) + frame(next))
+    _ = send("ann", frame(add_point))
+    expect send("bob", []).be64(5) == 1
+    _ = send("ann", frame("05 00000001"))
+    expect send("bob", []) == []
+    expect send("bob", frame(next)) == frame("83 0000000000000002 0001 00000001 0000")
+  })
+}
+
+test "figures keep coming while a request is only partly sent" with scenarios {
+  with_server(() => {
+    join(["ann", "bob"])
+    request = frame(add_point)
+    _ = send("bob", frame(next) + request[..6])
+    _ = send("ann", request)
+    expect send("bob", []).be64(5) == 1
+    expect send("bob", request[6..]) == frame("81 0000000000000002 00000002")
+  })
+}
+
+test "a new view redraws the figure for that device alone" with scenarios {
+  with_server(() => {
+    join(["ann", "bob"])
+    _ = send("ann", frame(add_point) + frame(next))
+    _ = send("bob", frame(next))
+    _ = send("ann", frame(next))
+    expect send("bob", frame("07 00000001 00000000 00000002")) == frame("84")
+    expect send("bob", frame(next))
+      == frame("83 0000000000000001 0000 0001 00000001 01 01 01 0003 0001")
+    expect send("ann", []) == []
+  })
+}
+
 test "a shutdown says goodbye, and doesn't wait for an idle device" with scenarios {
   with_server(() => {
-    _ = send("ann", frame(add_point))
+    join(["ann"])
     since = checkpoint()
     send_sigterm()
     expect since.exit_codes() == [0]

@@ -1,6 +1,10 @@
 // Writes the frames that the server sends. PROTOCOL.md describes them.
 import ./classroom { Receipt }
 import ./construction { Refusal }
+import ./definition { Kind }
+import ./feed { Item, Update }
+
+const undefined_mark: u8 = 0xff
 
 pub table Goodbye | code: u8 {
   malformed       | 1
@@ -18,6 +22,14 @@ table refusal_code(refusal: Refusal) -> u8 {
   :in_use         => 6
 }
 
+table kind_code(kind: Kind) -> u8 {
+  :free_point => 1
+  :midpoint   => 2
+  :crossing   => 3
+  :line       => 4
+  :circle     => 5
+}
+
 pub fn done(receipt: Receipt) -> List<u8> {
   var fields = List<u8>()
   fields.put_be64(u64(receipt.revision))
@@ -26,6 +38,35 @@ pub fn done(receipt: Receipt) -> List<u8> {
 }
 
 pub fn refused(refusal: Refusal) -> List<u8> { frame(0x82, [refusal_code(refusal)]) }
+
+pub fn figure(update: Update) -> List<u8> {
+  var fields = List<u8>()
+  fields.put_be64(u64(update.revision))
+  fields.put_be16(u16(update.removed.size))
+  for id in update.removed { fields.put_be32(id) }
+  fields.put_be16(u16(update.changed.size))
+  for id, item in update.changed {
+    fields.put_be32(id)
+    put_item(edit fields, item)
+  }
+
+  frame(0x83, fields)
+}
+
+fn put_item(edit fields: List<u8>, item: Item) {
+  fields.push(kind_code(item.kind))
+  strokes = item.strokes else return fields.push(undefined_mark)
+  fields.push(u8(strokes.size))
+  for stroke in strokes {
+    fields.push(u8(stroke.size))
+    for pixel in stroke {
+      fields.put_be16(pixel.x)
+      fields.put_be16(pixel.y)
+    }
+  }
+}
+
+pub fn view_set() -> List<u8> { frame(0x84, []) }
 
 pub fn goodbye(reason: Goodbye) -> List<u8> { frame(0x80, [reason.code]) }
 

@@ -2,11 +2,13 @@
 import cursor { Cursor }
 import ./construction { Edit }
 import ./definition { Branch, Definition, Position }
+import ./screen { Scale, Screen, Side, View }
 
+const protocol_name = "GEO1"
 const length_size = 4
 const max_body_size = 64
 
-pub type Request = | change(Edit)
+pub type Request = hello(Screen, View) | change(Edit) | next | look(View)
 
 pub data Malformed {}
 
@@ -24,10 +26,19 @@ pub fn parse_frame(input: [u8]) -> (Request, Size)? fails Malformed {
 
 fn read_request(edit body: Cursor) -> Request {
   match body.u8() {
+    0x01 => {
+      if body.bytes(protocol_name.size) != protocol_name.bytes { fail Malformed {} }
+      :hello(
+        Screen { width: read_side(edit body), height: read_side(edit body) },
+        read_view(edit body),
+      )
+    }
     0x02 => :change(:add(read_definition(edit body)))
     0x03 => :change(:move(body.be32(), read_position(edit body)))
     0x04 => :change(:redefine(body.be32(), read_definition(edit body)))
     0x05 => :change(:remove(body.be32()))
+    0x06 => :next
+    0x07 => :look(read_view(edit body))
     else => fail Malformed {}
   }
 }
@@ -54,4 +65,11 @@ fn read_branch(edit body: Cursor) -> Branch {
 
 fn read_position(edit body: Cursor) -> Position {
   Position { x: i32.wrap(body.be32()), y: i32.wrap(body.be32()) }
+}
+
+fn read_side(edit body: Cursor) -> Side { Side.of(body.be16()) else fail Malformed {} }
+
+fn read_view(edit body: Cursor) -> View {
+  corner = read_position(edit body)
+  View { corner, units_per_pixel: Scale.of(body.be32()) else fail Malformed {} }
 }

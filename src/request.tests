@@ -18,6 +18,19 @@ expect parse("03 00000009 00000007 fffffffe") == :change(:move(9, Position { x: 
 expect parse("04 00000009 04 00000001 00000002") == :change(:redefine(9, :line(1, 2)))
 expect parse("05 00000009") == :change(:remove(9))
 
+expect parse("06") == :next
+
+test "a screen has 1 to 1024 pixels each way, and a pixel is at least one unit" {
+  view = View { corner: Position { x: -1, y: 2 }, units_per_pixel: 3 }
+  expect parse("07 ffffffff 00000002 00000003") == :look(view)
+  expect parse("07 ffffffff 00000002 00000000") fails Malformed {}
+  expect parse("01 47454f31 0001 0400 ffffffff 00000002 00000003")
+    == :hello(Screen { width: 1, height: 1024 }, view)
+
+  start = each("47454f32 0060 0040", "47454f31 0000 0040", "47454f31 0060 0401")
+  expect parse("01 {start} ffffffff 00000002 00000003") fails Malformed {}
+}
+
 test "part of a frame waits for the rest" {
   whole = frame("02 01 00000007 fffffffe")
   expect parse_frame(whole[..each(0..14)]) is none

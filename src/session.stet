@@ -3,12 +3,14 @@ import net
 import tasks
 import server/listener { Connection, EndReason }
 import ./classroom
+import ./feed { Feed }
 import ./reply { Goodbye }
 import ./request { Malformed, Request }
 
 pub const options: listener.Options = listener.Options {
   shutdown_timeout: 4s,
   files_per_connection: 0,
+  memory_per_connection: 2 << 20,  // for the largest figure, on the largest screen
   limits: tasks.Limits { cpu: :per_slice(10s), memory: 16 << 20 },
 }
 
@@ -17,28 +19,57 @@ pub fn handle_connection(edit connection: Connection) fails EndReason {
 }
 
 fn serve(edit connection: Connection) {
+  var feed = read_hello(edit connection)
   loop {
+    while take_request(edit connection) is some(asked) {
+      answer(edit connection, edit feed, asked)
+      connection.mark_idle()
+      _ = tasks.yield_now()  // One device's burst of requests mustn't hold up the others.
+    }
+
+    if feed.advance(classroom.latest_figure()) is some(update) {
+      connection.send(reply.figure(update))
+    }
+
+    // A device may only watch, so it has no time limit. TCP keepalive drops a dead one.
     connection.mark_idle()
-    if take_request(edit connection) is some(next) {
-      answer(edit connection, next)
-    } else {
-      connection.fill_buffer()
+    _ = connection.wait_for_more_input_or(
+      classroom.figure_changed,
+      forever,
+      () => feed.is_due(classroom.latest_figure().revision),
+    )
+  }
+}
+
+fn read_hello(edit connection: Connection) -> Feed {
+  connection.mark_idle()
+  loop {
+    match take_request(edit connection) {
+      some(:hello(screen, view)) => return Feed(screen, view)
+      some(_) => fail Malformed {}
+      none => connection.fill_buffer()
     }
   }
 }
 
 // Consumes the next request, if all of it has arrived.
 fn take_request(edit connection: Connection) -> Request? fails Malformed {
-  (next, size) = try request.parse_frame(connection.buffered())
+  (asked, size) = try request.parse_frame(connection.buffered())
   connection.skip(size)
-  next
+  asked
 }
 
-fn answer(edit connection: Connection, next: Request) {
-  match next {
+fn answer(edit connection: Connection, edit feed: Feed, asked: Request) {
+  match asked {
+    :hello(_, _) => fail Malformed {}
     :change(change) => {
       outcome = reply.done(classroom.submit(change)) catch refusal { reply.refused(refusal) }
       connection.send(outcome)
+    }
+    :next => feed.mark_ready()
+    :look(view) => {
+      feed.set_view(view)
+      connection.send(reply.view_set())
     }
   }
 }
