@@ -1,6 +1,7 @@
 // These tests run the real main on a simulated network and clock.
 import tasks
-import server/scenarios { checkpoint, send_sigterm, wait, write_bytes }
+import server/scenarios { checkpoint, close, send_sigterm, wait, write_bytes }
+import /test/support/calculator { Calculator }
 import ./helpers { frame, hex }
 
 // The screen is 96 by 64, its top left pixel is at (-48, 32), and each pixel is one unit.
@@ -116,6 +117,98 @@ test "a new view redraws the figure for that device alone" with scenarios {
     expect send("bob", frame(next))
       == frame("83 0000000000000001 0000 0001 00000001 01 01 01 0003 0001")
     expect send("ann", []) == []
+  })
+}
+
+// A calculator whose screen has the plane's origin at its top left, and pixels of one unit.
+data Pupil { name: Text, device: Calculator }
+
+fn Pupil.new(name: Str, width: Int = 96, height: Int = 64) -> Pupil {
+  var pupil = Pupil { name, device: Calculator { width, height } }
+  pupil.send([pupil.device.hello(0, 0, 1)])
+  pupil
+}
+
+fn Pupil.send(edit self, frames: [List<u8>]) { @device.receive(send(@name, frames.join([]))) }
+
+test "a vanished crossing takes what's built on it off each screen, and returns" with scenarios {
+  with_server(() => {
+    var ann = Pupil("ann"), bob = Pupil("bob", 45, 40)
+    ann.send([
+      calculator.add_point(20, -30),
+      calculator.add_point(60, -30),
+      calculator.add_point(45, -30),
+      calculator.add_circle(1, 1, 3),
+      calculator.add_circle(2, 1, 3),
+      calculator.add_crossing(4, 5, 1),
+      calculator.add_crossing(4, 5, 2),
+      calculator.add_line(6, 7),
+      calculator.add_midpoint(6, 1),
+      calculator.next(),
+    ])
+    bob.send([calculator.next()])
+    expect ann.device.items.map((_, item) => item.kind) == [1, 1, 1, 5, 5, 3, 3, 4, 2]
+    expect ann.device.pixel_of(6) == (40, 15) and ann.device.pixel_of(7) == (40, 45)
+    expect bob.device.pixel_of(6) == (40, 15) and bob.device.pixel_of(7) is none
+    expect bob.device.undefined() == []
+    before = bob.device.items
+
+    ann.send([calculator.move(2, 71, -30), calculator.next()])
+    bob.send([calculator.next()])
+    expect ann.device.undefined() == [6, 7, 8, 9] and bob.device.undefined() == [6, 7, 8, 9]
+
+    bob.send([calculator.move(2, 60, -30), calculator.next()])
+    expect bob.device.items == before
+  })
+}
+
+test "a device that falls behind gets one combined change, and delays nobody" with scenarios {
+  with_server(() => {
+    var ann = Pupil("ann"), slow = Pupil("slow")
+    ann.send([calculator.add_point(0, 0), calculator.next()])
+    for x in 1..=30 {
+      ann.send([calculator.move(1, x, -5), calculator.next()])
+      expect ann.device.pixel_of(1) == (x, 5)
+    }
+
+    slow.send([calculator.next()])
+    expect slow.device.figures_received == 2
+    expect slow.device.revision == 31 and slow.device.items == ann.device.items
+  })
+}
+
+test "while pupils drag at once, each figure comes from one revision" with scenarios {
+  with_server(() => {
+    var teacher = Pupil("teacher")
+    teacher.send([calculator.add_point(0, 0), calculator.add_point(0, 0)])
+    teacher.send([calculator.add_midpoint(1, 2)])
+
+    // Each pupil drags one point by two pixels at a time, so the revision says how far they've
+    // gone.
+    var pupils = simulate(only: [], () => tasks.map_index(2, i => {
+      var pupil = Pupil("pupil-{i}")
+      for step in 1..=4 {
+        pupil.send([calculator.next(), calculator.move(1 + i, 2 * step, 0)])
+        xs = [1, 2, 3].map(id => (pupil.device.pixel_of(id) else panic("it's on the screen")).0)
+        expect xs[0] + xs[1] == 2 * xs[2] and xs[2] == pupil.device.revision - 3
+      }
+
+      pupil
+    }))
+
+    for edit pupil in pupils {
+      pupil.send([calculator.next()])
+      expect pupil.device.revision == 11 and pupil.device.pixel_of(3) == (8, 0)
+    }
+  })
+}
+
+test "a device that reconnects gets the whole figure" with scenarios {
+  with_server(() => {
+    var ann = Pupil("ann")
+    ann.send([calculator.add_point(3, -4), calculator.next(), calculator.move(1, 9, 9)[..7]])
+    close("ann")
+    expect Pupil("ann").device.items == ann.device.items and ann.device.pixel_of(1) == (3, 4)
   })
 }
 
