@@ -1,0 +1,109 @@
+// Runs the built server at its largest: 1000 objects that nearly all move with one point, and a
+// class of 40 devices with the largest screens. PROGRAM is its path, and PORT is a free port.
+import exec
+import net
+import settings
+import tasks
+import unix
+import ./support/calculator { Calculator }
+
+const class_size = 40
+const object_count = 1000
+const drags_each = 20
+const burst_size = 5000
+
+type Device { socket: net.Conn, state: Calculator }
+
+fn connect(port: net.Port) -> Device {
+  var device = Device {
+    socket: net.connect("127.0.0.1", port),
+    state: Calculator { width: 1024, height: 1024 },
+  }
+
+  device.socket.add(device.state.hello(-512, 512, 1))
+  device.read_until(state => state.figures_received == 1)
+  device
+}
+
+fn Device.read_until(edit self, is_done: fn(Calculator) -> Bool) {
+  while not is_done(@state) {
+    @state.receive(@socket.next() else panic("the server hung up"))
+  }
+}
+
+// Sends the requests, of which `count` are edits, and waits until those are done.
+fn Device.submit(edit self, requests: [u8], count: Int) {
+  target = @state.edits_done + count
+  @socket.add(requests)
+  @read_until(state => state.edits_done == target)
+}
+
+fn Device.catch_up(edit self, revision: Int) {
+  while @state.revision < revision {
+    received = @state.figures_received
+    @socket.add(calculator.next())
+    @read_until(state => state.figures_received > received)
+  }
+}
+
+// Circles that fill the screen take the most work to draw, and their crossings the most to solve.
+fn largest_construction() -> List<u8> {
+  var frames = [calculator.add_point(0, 0), calculator.add_point(500, 0)].join([])
+  for id in 3..=object_count {
+    frames.extend(match id % 10 {
+      3 => calculator.add_point(id / 100 + 1, id / 10 % 10)
+      0 => calculator.add_crossing(id - 1, if id == 10 { 4 } else { id - 11 }, 1)
+      else => calculator.add_circle(id - (id + 7) % 10, 1, 2)
+    })
+  }
+
+  frames
+}
+
+fn timed<E>(label: Str, work: fn() fails E) {
+  start = Clock.monotonic()
+  work()
+  Console.print("{label}: {Clock.monotonic() - start}")
+}
+
+fn main() {
+  program = Env.get("PROGRAM") else panic("PROGRAM isn't set")
+  port = settings.port("PORT") else panic("PORT isn't set")
+  command = exec.any_program(program, ["--listen", "127.0.0.1:{port}"])
+  :started(server) = exec.start(command, exec.Start { output: :pipe, error: :inherit })
+    else panic("the server didn't start")
+  if Exec.stream(server, :output)?.next() is none { panic("the server didn't start") }
+
+  var teacher = connect(port), sleeper = connect(port)
+  timed("building", () => teacher.submit(largest_construction(), object_count))
+
+  // This one asks for figures and never reads them.
+  deaf = connect(port)
+  var pupils = List.filled_by(class_size, _ => connect(port))
+  timed("everyone dragging", () => tasks.each(edit pupils, (i, pupil) => {
+    for step in 0..drags_each {
+      deaf.socket.add(calculator.next())
+      pupil.submit(calculator.move(2, 450 + i + step, 0), 1)
+      pupil.catch_up(pupil.state.revision + 1)
+    }
+  }))
+
+  burst = List.filled_by(burst_size, i => calculator.move(2, 400 + i % 100, 0)).join([])
+  timed("a burst of drags", () => teacher.submit(burst, burst_size))
+
+  revision = object_count + class_size * drags_each + burst_size
+  timed(
+    "everyone catching up",
+    () => tasks.each(edit pupils, (_, pupil) => pupil.catch_up(revision)),
+  )
+  sleeper.catch_up(revision)
+  if sleeper.state.figures_received != 2 { panic("a device that slept got more than one change") }
+  if sleeper.state.items.size != object_count { panic("objects are missing") }
+  if pupils.any(pupil => pupil.state.items != sleeper.state.items) { panic("the screens differ") }
+
+  // On Windows, :term is a kill.
+  stopped = exec.stop(server, :term, 10s)
+  if stopped is not :exited(0) and Process.system() is not :windows {
+    panic("the server didn't stop cleanly")
+  }
+}
