@@ -11,7 +11,7 @@ pub const figure_changed = tasks.Notify.new()
 pub shared port Classroom = SharedState<Board>
 
 pub type Board { construction: Construction, figure: Frozen<Figure> }
-  claim @figure.revision == @construction.revision
+  claim identical(@figure.value, solve(@construction))
 
 // The object that an edit was about, and the revision that it made.
 pub data Receipt { revision: Size, id: Id }

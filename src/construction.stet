@@ -28,11 +28,47 @@ spec fn provides(definitions: Map<Id, Definition>, parent: Parent) -> Bool {
   definitions.get(parent.id) is some(found) and found.role() == parent.role
 }
 
+spec fn Construction.is_built_on(self, id: Id, parent: Id) -> Bool {
+  @definitions.get(id) is some(definition) and definition.names(parent)
+}
+
+// If each object in a chain is built on the next, the chain neither comes back nor dangles.
+pub proof fn nothing_depends_on_itself(construction: Construction, chain: [Id]) {
+  require chain.size >= 2
+  require every i in 1..chain.size { construction.is_built_on(chain[i - 1], chain[i]) }
+
+  claim chain[chain.size - 1] < chain[0]
+  claim construction.definitions.has(chain[chain.size - 1])
+
+  if chain.size > 2 {
+    nothing_depends_on_itself(construction, chain[..chain.size - 1])
+  }
+}
+
 pub fn Construction.new() -> Construction { Construction {} }
 
 // Makes the next revision, and returns the id of the object that was edited.
 pub fn Construction.apply(edit self, change: Edit) -> Id fails Refusal {
   claim if fails { identical(self, old self) } else { @revision == old @revision + 1 }
+  claim if succeeds {
+    match change {
+      :add(definition) => result > old @last_id and @definitions.get(result) == definition
+      :move(id, to) => result == id and @definitions.get(id) == :free_point(to)
+      :redefine(id, definition) => result == id and @definitions.get(id) == definition
+      :remove(id) => result == id and not @definitions.has(id)
+    }
+  }
+
+  claim if succeeds {
+    every other: Id {
+      other == result or @definitions.get(other) == (old @definitions).get(other)
+    }
+  }
+
+  // A free point can be dragged anywhere, whatever that does to the figure.
+  claim if change is :move(id, _) {
+    succeeds == ((old @definitions).get(id) is some(:free_point(_)))
+  }
 
   id = match change {
     :add(definition) => @add(definition)

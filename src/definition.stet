@@ -41,7 +41,18 @@ pub fn Definition.kind(self) -> Kind {
 
 pub fn Definition.role(self) -> Role { @kind().role }
 
+pub spec fn Definition.names(self, id: Id) -> Bool {
+  match self {
+    :free_point(_) => false
+    :midpoint(a, b) | :line(a, b) => id == a or id == b
+    :crossing(a, b, branch) => id == a or id == b or (branch is :away_from(other) and id == other)
+    :circle(center, from, to) => id == center or id == from or id == to
+  }
+}
+
 pub fn Definition.parents(self) -> List<Parent> {
+  claim every id: Id { @names(id) == result.any(parent => parent.id == id) }
+
   match self {
     :free_point(_) => []
     :midpoint(a, b) | :line(a, b) => [point(a), point(b)]

@@ -35,6 +35,23 @@ pub fn Feed.is_due(self, latest_revision: Size) -> Bool {
 
 // Returns the update that takes the device to `figure`, if it's due one. The caller has to send it.
 pub fn Feed.advance(edit self, figure: Figure) -> Update? {
+  // There's an update just when the device is ready and behind, and then none until it asks again.
+  claim (result is not none) == (old @is_ready and old @shown_revision != figure.revision)
+  claim if result is none { identical(self, old self) } else { not @is_ready }
+  claim @screen == old @screen and @view == old @view
+
+  // Whatever the device had, the update leaves it with this figure and nothing else.
+  claim if result is some(update) {
+    update.revision == figure.revision and @shown_revision == figure.revision and every id: Id {
+      update.item_after(old @shown, id) == @shown.get(id)
+        and shows(@shown.get(id), figure.objects.get(id), @screen, @view)
+    }
+  }
+
+  claim if result is some(update) {
+    every id, item in update.changed { (old @shown).get(id) != item and item.fits(@screen) }
+  }
+
   if not @is_due(figure.revision) { return none }
   picture = render(figure.objects, @screen, @view)
   update = Update {
@@ -49,12 +66,33 @@ pub fn Feed.advance(edit self, figure: Figure) -> Update? {
   update
 }
 
+// What a device that had `before` has under this id, once it has applied the update.
+spec fn Update.item_after(self, before: Map<Id, Item>, id: Id) -> Item? {
+  if @changed.has(id) { @changed.get(id) } else if @removed.has(id) { none } else { before.get(id) }
+}
+
+spec fn shows(item: Item?, object: Object?, screen: Screen, view: View) -> Bool {
+  source = object else return item is none
+  drawn = item else return false
+  shape = source.shape else return drawn.kind == source.kind and drawn.strokes is none
+  drawn.kind == source.kind and drawn.strokes == clip.draw(shape, screen, view)
+}
+
+spec fn Item.fits(self, screen: Screen) -> Bool {
+  if @strokes is some(strokes) { screen.fits(strokes) }
+}
+
 fn render(objects: Map<Id, Object>, screen: Screen, view: View) -> Map<Id, Item> {
+  claim every id: Id { shows(result.get(id), objects.get(id), screen, view) }
+  claim every _, item in result { item.fits(screen) }
+
   var picture = Map<Id, Item>()
   for id, object in objects { picture[id] = item_for(object, screen, view) }
   picture
 }
 
 fn item_for(object: Object, screen: Screen, view: View) -> Item {
+  claim shows(result, object, screen, view) and result.fits(screen)
+
   Item { kind: object.kind, strokes: object.shape.map(shape => clip.draw(shape, screen, view)) }
 }

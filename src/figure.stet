@@ -18,18 +18,69 @@ pub type Figure { pub readonly revision: Size, pub readonly objects: Map<Id, Obj
 // Starts from nothing each time, so the figure doesn't depend on how the points got where they are.
 pub fn solve(construction: Construction) -> Figure {
   claim result.revision == construction.revision
+  claim every id: Id { result.objects.has(id) == construction.definitions.has(id) }
+
+  // Each object is where its definition puts it, given where its parents are in this same figure.
+  claim every id, definition in construction.definitions {
+    is_placed(result.objects, id, definition)
+  }
+
+  // Nothing is defined that's built on something undefined.
+  claim every id, definition in construction.definitions {
+    every parent: Id {
+      if definition.names(parent) and is_defined(result.objects, id) {
+        is_defined(result.objects, parent)
+      }
+    }
+  }
 
   var objects = Map<Id, Object>()
-  for id in construction.definitions.keys().sorted() {  // Parents have smaller ids.
+  ids = construction.definitions.keys().sorted()  // Parents have smaller ids.
+  for at, id in ids {
+    invariant every done: Id { objects.has(done) == ids[..at].has(done) }
+    invariant every done, earlier in construction.definitions {
+      if objects.has(done) { is_placed(objects, done, earlier) }
+    }
+
+    invariant every done, earlier in construction.definitions {
+      every parent: Id {
+        if objects.has(done) and earlier.names(parent) { objects.has(parent) }
+      }
+    }
+
     definition = construction.definitions.get(id) else panic("the id is one of the keys")
+    prove every parent: Id {
+      if definition.names(parent) { parent < id and construction.definitions.has(parent) }
+    }
+
+    prove every parent: Id {
+      if parent < id and ids.has(parent) { ids[..at].has(parent) }
+    }
+
+    prove every parent: Id {
+      if definition.names(parent) { objects.has(parent) }
+    }
+
     objects[id] = Object { kind: definition.kind(), shape: place(definition, objects) }
   }
 
   Figure { revision: construction.revision, objects }
 }
 
+spec fn is_defined(objects: Map<Id, Object>, id: Id) -> Bool {
+  objects.get(id) is some(object) and object.shape is not none
+}
+
+spec fn is_placed(objects: Map<Id, Object>, id: Id, definition: Definition) -> Bool {
+  objects.get(id) is some(object) and identical(object.shape, place(definition, objects))
+}
+
 // Returns none if a parent is undefined, or if there's no such shape where the parents are now.
 fn place(definition: Definition, objects: Map<Id, Object>) -> Shape? {
+  claim every parent: Id {
+    if definition.names(parent) and result is not none { is_defined(objects, parent) }
+  }
+
   match definition {
     :free_point(position) => :point(Point(F64(position.x), F64(position.y)))
     :midpoint(a, b) => :point(geometry.midpoint(try point(objects, a), try point(objects, b)))
