@@ -107,6 +107,17 @@ test "figures keep coming while a request is only partly sent" with scenarios {
   })
 }
 
+test "a device that stalls in the middle of a frame is dropped" with scenarios {
+  with_server(() => {
+    join(["ann"])
+    _ = send("ann", frame(add_point)[..6])
+    wait(55s)
+    expect send("ann", []) == []
+    wait(10s)
+    expect send("ann", []) == frame("80 03")
+  })
+}
+
 test "a new view redraws the figure for that device alone" with scenarios {
   with_server(() => {
     join(["ann", "bob"])
