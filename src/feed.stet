@@ -20,11 +20,22 @@ pub type Feed {
   is_ready: Bool = true,         // false from sending an update until the device asks for the next
 }
 
-pub fn Feed.new(screen: Screen, view: View) -> Feed { Feed { screen, view } }
+pub fn Feed.new(screen: Screen, view: View) -> Feed {
+  claim result.screen == screen and result.view == view and result.shown.is_empty()
+  claim result.is_ready and result.shown_revision is none
 
-pub fn Feed.mark_ready(edit self) { @is_ready = true }
+  Feed { screen, view }
+}
+
+pub fn Feed.mark_ready(edit self) {
+  claim identical(self, Feed { ..old self, is_ready: true })
+
+  @is_ready = true
+}
 
 pub fn Feed.set_view(edit self, view: View) {
+  claim identical(self, Feed { ..old self, view, shown_revision: none })
+
   @view = view
   @shown_revision = none
 }
