@@ -3,12 +3,12 @@
 ## Open questions about the spec
 - **Should the construction outlive the server?** The spec doesn't ask, so it's kept in memory, and a restart begins an empty one.
 - **Who may change what?** The spec has no teacher and no owners, so any device that can connect may change any object. Run the server only on the classroom's network.
-- **What does "which crossing is which" mean when a figure turns inside out?** Here a crossing is known by its side, and not by where it last was. So the same free points always give the same figure, however they got there. The price is that a line's two crossings with a circle trade places if its two points are dragged through each other.
+- **What does "which crossing is which" mean when a figure turns inside out?** Here a crossing is known by its side, and not by where it last was. So the same free points always give the same figure, however they got there. The price is that two crossings trade places if a line's two points, or two circles' centers, are dragged through each other.
 
 ## Rules that must always hold
 1. No object depends on itself, or on an object that is gone.
 2. When an intersection vanishes, everything built on it is undefined, and all of it returns when the intersection does.
-3. While I drag, a crossing doesn't trade places with its twin.
+3. While I drag, a crossing doesn't trade places with its twin, apart from the case above.
 4. The figure on my calculator comes from a single revision.
 5. Every coordinate that my calculator is sent fits its screen.
 6. If my calculator falls behind, it gets one combined change, and it holds nobody else up.
@@ -17,3 +17,4 @@
 ## Other rules
 - Points coincide, and curves touch, when they're within 10^-12 units. Lines are parallel when they're within 10^-18 radians.
 - A crossing with a coordinate beyond 10^12 units has vanished.
+- A device that has said HELLO may be silent for as long as it likes. It's dropped after 60 seconds of silence before that or in the middle of a frame, or if it reads nothing for that long while the server is waiting to write.
