@@ -45,10 +45,17 @@ pub proof fn nothing_depends_on_itself(construction: Construction, chain: [Id]) 
   }
 }
 
-pub fn Construction.new() -> Construction { Construction {} }
+pub fn Construction.new() -> Construction {
+  claim result.revision == 0 and result.definitions.is_empty() and result.last_id == 0
+
+  Construction {}
+}
 
 // Makes the next revision, and returns the id of the object that was edited.
 pub fn Construction.apply(edit self, change: Edit) -> Id fails Refusal {
+  // A valid edit is never refused, whatever it does to the figure, and no other is done.
+  claim succeeds == (old self).allows(change)
+  claim if fails refusal { (old self).has_fault(change, refusal) }
   claim if fails { identical(self, old self) } else { @revision == old @revision + 1 }
   claim if succeeds {
     match change {
@@ -65,9 +72,11 @@ pub fn Construction.apply(edit self, change: Edit) -> Id fails Refusal {
     }
   }
 
-  // A free point can be dragged anywhere, whatever that does to the figure.
-  claim if change is :move(id, _) {
-    succeeds == ((old @definitions).get(id) is some(:free_point(_)))
+  // Ids count up by one, so none is used again, and they don't run out early.
+  claim if succeeds and change is :add(_) {
+    result == old @last_id + 1 and @last_id == result
+  } else {
+    @last_id == old @last_id
   }
 
   id = match change {
@@ -125,4 +134,83 @@ fn Construction.check_parents(self, id: Id, definition: Definition) fails Refusa
 
 fn Construction.is_in_use(self, id: Id) -> Bool {
   @definitions.any((_, definition) => definition.parents().any(parent => parent.id == id))
+}
+
+// The rest of this file says what PROTOCOL.md allows, for the claims on `apply`. It spells out the
+// roles and limits again, so that a slip in `role`, `parents` or a constant can't change both.
+
+spec fn Construction.allows(self, change: Edit) -> Bool {
+  match change {
+    :add(definition) => @has_room() and @can_build(definition)
+    :move(id, _) => @definitions.get(id) is some(:free_point(_))
+    :redefine(id, definition) =>
+      @keeps_role(id, definition) and @can_build(definition) and names_only_earlier(definition, id)
+    :remove(id) => @definitions.has(id) and not @has_children(id)
+  }
+}
+
+spec fn Construction.has_room(self) -> Bool { @definitions.size < 1000 and @last_id < 0xffff_ffff }
+
+spec fn Construction.has_point(self, id: Id) -> Bool {
+  @definitions.get(id) is some(:free_point(_) | :midpoint(_, _) | :crossing(_, _, _))
+}
+
+spec fn Construction.has_curve(self, id: Id) -> Bool {
+  @definitions.get(id) is some(:line(_, _) | :circle(_, _, _))
+}
+
+spec fn Construction.can_build(self, definition: Definition) -> Bool {
+  match definition {
+    :free_point(_) => true
+    :midpoint(a, b) | :line(a, b) => @has_point(a) and @has_point(b)
+    :crossing(a, b, :first | :second) => @has_curve(a) and @has_curve(b)
+    :crossing(a, b, :away_from(other)) => @has_curve(a) and @has_curve(b) and @has_point(other)
+    :circle(center, from, to) => @has_point(center) and @has_point(from) and @has_point(to)
+  }
+}
+
+spec fn Construction.keeps_role(self, id: Id, definition: Definition) -> Bool {
+  if definition is :line(_, _) | :circle(_, _, _) { @has_curve(id) } else { @has_point(id) }
+}
+
+spec fn names_only_earlier(definition: Definition, id: Id) -> Bool {
+  every parent: Id {
+    if definition.names(parent) { parent < id }
+  }
+}
+
+spec fn Construction.has_children(self, id: Id) -> Bool {
+  any _, definition in @definitions { definition.names(id) }
+}
+
+// An edit may have several faults, and any of them will do as the reason for refusing it.
+spec fn Construction.has_fault(self, change: Edit, fault: Refusal) -> Bool {
+  match (fault, change) {
+    (:full, :add(_)) => not @has_room()
+    (:no_such_object, :add(definition)) => @lacks_parent(definition)
+    (:no_such_object, :move(id, _) | :remove(id)) => not @definitions.has(id)
+    (:no_such_object, :redefine(id, definition)) =>
+      not @definitions.has(id) or @lacks_parent(definition)
+    (:not_earlier, :redefine(id, definition)) => not names_only_earlier(definition, id)
+    (:wrong_role, :add(definition)) => @misuses_parent(definition)
+    (:wrong_role, :redefine(id, definition)) =>
+      @definitions.has(id) and (not @keeps_role(id, definition) or @misuses_parent(definition))
+    (:not_free, :move(id, _)) => @definitions.has(id) and not @allows(change)
+    (:in_use, :remove(id)) => @has_children(id)
+    else => false
+  }
+}
+
+spec fn Construction.lacks_parent(self, definition: Definition) -> Bool {
+  any parent: Id { definition.names(parent) and not @definitions.has(parent) }
+}
+
+spec fn Construction.misuses_parent(self, definition: Definition) -> Bool {
+  match definition {
+    :free_point(_) => false
+    :midpoint(a, b) | :line(a, b) => @has_curve(a) or @has_curve(b)
+    :crossing(a, b, :first | :second) => @has_point(a) or @has_point(b)
+    :crossing(a, b, :away_from(other)) => @has_point(a) or @has_point(b) or @has_curve(other)
+    :circle(center, from, to) => @has_curve(center) or @has_curve(from) or @has_curve(to)
+  }
 }

@@ -45,6 +45,15 @@ test "points and curves can't stand in for each other" {
   expect refusal_of(:redefine(4, :circle(1, 1, 2))) is none
 }
 
+test "a free point can be tied to other objects, and then set free again" {
+  var construction = sample()
+  _ = construction.apply(:redefine(7, each(:crossing(4, 5, :second), :midpoint(3, 6))))
+  expect construction.apply(:move(7, origin)) fails :not_free
+
+  _ = construction.apply(:redefine(7, point(5, 5)))
+  expect construction.apply(:move(7, origin)) == 7
+}
+
 test "only a free point can be dragged" {
   expect refusal_of(:move(each(3, 4, 5, 6), origin)) == :not_free
   expect refusal_of(:move(each(1, 2, 7), origin)) is none
