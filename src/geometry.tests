@@ -57,6 +57,53 @@ test "the farther crossing is the first in a tie" {
   expect both.farther_from(Point(-1e-13, 7.0)) == at(-4, 0)
 }
 
+// Both lines head for the origin, and the angle between them is 1 / (2 * n^2) radians.
+fn thin_wedge(n: Int) -> (Curve, Curve) {
+  (ruled(at(n + 1, n), at(0, 0)), ruled(at(n, n - 1), at(0, 0)))
+}
+
+test "lines at 1.02 * 10^-18 radians cross, and in the right place" {
+  (a, b) = thin_wedge(700_000_000)
+  found = each(crossings(a, b), crossings(b, a))
+  expect found is some(both) and distance(both.first, at(0, 0)).to_float() < 0.001
+}
+
+test "lines at 0.99 * 10^-18 radians are parallel" {
+  (a, b) = thin_wedge(710_000_000)
+  expect crossings(a, b) is none and crossings(b, a) is none
+}
+
+const within_slack = 0.9e-12
+const beyond_slack = 1.1e-12
+
+test "points coincide when they're within 10^-12 units" {
+  (gap, is_apart) = each((within_slack, false), (beyond_slack, true))
+  (a, b) = (at(0, 0), each(Point(gap, 0.0), Point(0.0, -gap)))
+  expect (line(a, b) is not none) == is_apart
+  expect (circle(at(9, 9), a, b) is not none) == is_apart
+  expect (crossings(around(a, 5), around(b, 5)) is not none) == is_apart
+
+  // Here the second is farther by `gap`.
+  both = Crossings { first: at(-4, 0), second: Point(4.0 + gap, 0.0) }
+  expect both.farther_from(at(0, 0)) == if is_apart { both.second } else { both.first }
+}
+
+fn crossing_count(a: Curve, b: Curve) -> Int {
+  found = crossings(a, b) else return 0
+  if found.first == found.second { 1 } else { 2 }
+}
+
+test "curves touch when they're within 10^-12 units" {
+  (gap, count) = each((-beyond_slack, 2), (-within_slack, 1), (within_slack, 1), (beyond_slack, 0))
+  round = around(at(0, 0), 5)
+  other = each(
+    ruled(Point(5.0 + gap, 0.0), Point(5.0 + gap, 1.0)),
+    around(Point(8.0 + gap, 0.0), 3),
+    around(Point(2.0 - gap, 0.0), 3),
+  )
+  expect crossing_count(round, other) == count and crossing_count(other, round) == count
+}
+
 // On a small grid, whole numbers say exactly whether curves meet, and they often touch.
 type Small = Int where -6 <= it <= 6
 type Radius = Int where 1 <= it <= 8
