@@ -78,6 +78,118 @@ test "a crossing that vanishes on one side of the figure comes back as itself on
   expect figure.has_point(7, -400, -300) and figure.has_point(8, -400, 300)
 }
 
+// Line 5 passes through points 1 and 2. Circle 6 has center 3, and passes through 4. They cross at
+// 7 and 8, which are at (-400, 0) and (400, 0) to begin with.
+fn line_and_circle(is_line_named_first: Bool) -> Construction {
+  (a, b): (Id, Id) = if is_line_named_first { (5, 6) } else { (6, 5) }
+  helpers.construction_of([
+    free(0, 0),
+    free(800, 0),
+    free(0, 300),
+    free(0, -200),
+    :line(1, 2),
+    :circle(3, 3, 4),
+    :crossing(a, b, :first),
+    :crossing(a, b, :second),
+  ])
+}
+
+// Drags a point in a straight line, and expects 7 and 8 to follow it without a jump. The crossings
+// in these tests stay hundreds of units apart.
+fn Construction.drag_smoothly(edit self, id: Id, x: Int, y: Int) {
+  some(:free_point(from)) = @definitions.get(id) else panic("the point isn't free")
+  (run, rise) = (x - from.x, y - from.y)
+  var last = solve(self)
+  for step in 1..=100 {
+    next = @drag(id, x - run + run * step / 100, y - rise + rise * step / 100)
+    expect distance(next.at(7), last.at(7)) < 50.0 and distance(next.at(8), last.at(8)) < 50.0
+    last = next
+  }
+}
+
+// Halfway around, the line is back where it was, and each crossing is where its twin began.
+test "crossings don't trade places as a line turns inside a circle" {
+  var construction = line_and_circle(each(true, false))
+  for (x, y) in [(0, 800), (-800, 0)] { construction.drag_smoothly(2, x, y) }
+  expect solve(construction).has_point(7, 400, 0) and solve(construction).has_point(8, -400, 0)
+
+  for (x, y) in [(0, -800), (800, 0)] { construction.drag_smoothly(2, x, y) }
+  expect solve(construction).has_point(7, -400, 0) and solve(construction).has_point(8, 400, 0)
+}
+
+test "crossings don't trade places as a circle's center is dragged over a line" {
+  var construction = line_and_circle(each(true, false))
+  for (id, x, y) in [(4, 400, 0), (3, 0, -300)] { construction.drag_smoothly(Id(id), x, y) }
+  expect solve(construction).has_point(7, -400, 0) and solve(construction).has_point(8, 400, 0)
+}
+
+test "crossings don't trade places as a line's own points slide past them" {
+  var construction = line_and_circle(each(true, false))
+  for (id, x) in [(1, 700), (1, -900), (2, -800)] { construction.drag_smoothly(Id(id), x, 0) }
+  expect solve(construction).has_point(7, -400, 0) and solve(construction).has_point(8, 400, 0)
+}
+
+test "a line's crossings vanish together, and each comes back as itself" {
+  var construction = line_and_circle(each(true, false))
+  expect construction.drag(4, 0, 0).undefined() == []
+  expect construction.drag(4, 0, 1).undefined() == [7, 8]
+
+  // Meanwhile the circle goes over to the line's other side.
+  _ = construction.drag(4, 0, 299)
+  _ = construction.drag(4, 0, -299)
+  expect construction.drag(3, 0, -300).undefined() == [7, 8]
+  figure = construction.drag(4, 0, 200)
+  expect figure.has_point(7, -400, 0) and figure.has_point(8, 400, 0)
+}
+
+type Pair = line_and_circle | circle_and_line | two_circles
+type Grid = Int where -4 <= it <= 4
+type Handle = u32 where 1 <= it <= 4
+type Drags = List<(Handle, Grid, Grid)> where 1 <= it.size <= 6
+
+// Returns whether the way from one point to another turned by more than a right angle.
+fn has_turned_back(before: Figure, after: Figure, from: Id, to: Id) -> Bool {
+  (was, now) = (before.at(to).minus(before.at(from)), after.at(to).minus(after.at(from)))
+  was.x.times(now.x).plus(was.y.times(now.y)).to_float() < 0.0
+}
+
+// This doesn't say which crossing is the first. It only looks for a swap, which would reverse the
+// chord between them. The drags go between places on a grid, so they pass through tangents, level
+// lines and centers that are right on a line.
+test "no drag makes twins trade places, unless it turns the figure inside out" (
+  pair: Pair,
+  drags: Drags,
+  zoom: Zoom,
+) {
+  (step_size, steps) = (10.pow(zoom), 20)
+  var places = [(0, 0), (2, 0), (1, 1), (1, -2)]
+  (a, b): (Definition, Definition) = match pair {
+    :line_and_circle => (:line(1, 2), :circle(3, 3, 4))
+    :circle_and_line => (:circle(3, 3, 4), :line(1, 2))
+    :two_circles => (:circle(1, 1, 3), :circle(2, 2, 4))
+  }
+
+  points = places.map(((x, y)) => free(x * steps * step_size, y * steps * step_size))
+  var construction =
+    helpers.construction_of(points + [a, b, :crossing(5, 6, :first), :crossing(5, 6, :second)])
+  var last = solve(construction)
+  for (id, x, y) in drags {
+    (from_x, from_y) = replace(edit places[id - 1], (x, y))
+    for step in 1..=steps {
+      next = construction.drag(
+        id,
+        (from_x * (steps - step) + x * step) * step_size,
+        (from_y * (steps - step) + y * step) * step_size,
+      )
+      if last.undefined() + next.undefined() == [] and not has_turned_back(last, next, 1, 2) {
+        expect not has_turned_back(last, next, 7, 8)
+      }
+
+      last = next
+    }
+  }
+}
+
 test "a reflection follows its point through the mirror" {
   var construction = helpers.construction_of([
     free(0, 0),
