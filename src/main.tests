@@ -84,6 +84,29 @@ test "a device that's ready is sent the next revision, however long it has waite
   })
 }
 
+test "each kind of edit reaches every device that's waiting" with scenarios {
+  (change, figure) = each(
+    (add_point, "0000 0001 00000002 01 01 01 0037 0022"),
+    ("03 00000001 00000001 00000002", "0000 0001 00000001 01 01 01 0031 001e"),
+    ("04 00000001 01 00000001 00000002", "0000 0001 00000001 01 01 01 0031 001e"),
+    ("04 00000001 01 00000007 fffffffe", "0000 0000"),
+    ("05 00000001", "0001 00000001 0000"),
+  )
+  with_server(() => {
+    join(["ann", "bob", "cy"])
+    _ = send("ann", frame(add_point))
+    for watcher in ["bob", "cy"] {
+      _ = send(watcher, frame(next))
+      expect send(watcher, frame(next)) == []
+    }
+
+    _ = send("ann", frame(change))
+    for watcher in ["bob", "cy"] {
+      expect send(watcher, []) == frame("83 0000000000000002 {figure}")
+    }
+  })
+}
+
 test "asking twice doesn't bring two figures" with scenarios {
   with_server(() => {
     join(["ann", "bob"])
