@@ -33,9 +33,10 @@ fn Device.read_until(edit self, is_done: fn(Calculator) -> Bool) {
 
 // Sends the requests, of which `count` are edits, and waits until those are done.
 fn Device.submit(edit self, requests: [u8], count: Int) {
-  target = @state.edits_done + count
+  target = @state.answers.size + count
   @socket.add(requests)
-  @read_until(state => state.edits_done == target)
+  @read_until(state => state.answers.size == target)
+  if @state.answers.any(answer => answer is not :done(_, _)) { panic("an edit was refused") }
 }
 
 fn Device.catch_up(edit self, revision: Int) {

@@ -6,13 +6,16 @@ pub type Pixel = (Int, Int)
 
 pub data Item { kind: u8, strokes: List<List<Pixel>>? }
 
+pub type Answer = done(revision: Int, id: Int) | refused(reason: u8) | view_set
+
 pub data Calculator {
   width: Int,
   height: Int,
   items: Map<Int, Item> = Map(),
   revision: Int = -1,
   figures_received: Int = 0,
-  edits_done: Int = 0,
+  answers: List<Answer> = [],
+  has_new_view: Bool = false,  // true from a VIEW SET until the next FIGURE
   unread: List<u8> = [],
 }
 
@@ -29,13 +32,24 @@ pub fn add_midpoint(a: Int, b: Int) -> List<u8> { frame([0x02, 2], [a, b]) }
 
 pub fn add_crossing(a: Int, b: Int, branch: u8) -> List<u8> { frame([0x02, 3], [a, b], [branch]) }
 
+pub fn add_far_crossing(a: Int, b: Int, away_from: Int) -> List<u8> {
+  frame([0x02, 3], [a, b], concat([[3], u32(away_from).be_bytes()]))
+}
+
 pub fn add_line(a: Int, b: Int) -> List<u8> { frame([0x02, 4], [a, b]) }
 
 pub fn add_circle(center: Int, a: Int, b: Int) -> List<u8> { frame([0x02, 5], [center, a, b]) }
 
 pub fn move(id: Int, x: Int, y: Int) -> List<u8> { frame([0x03], [id, x, y]) }
 
+// Defines the object as the frame `add` would define a new one.
+pub fn redefine(id: Int, add: [u8]) -> List<u8> { frame([0x04], [id], add[5..]) }
+
+pub fn remove(id: Int) -> List<u8> { frame([0x05], [id]) }
+
 pub fn next() -> List<u8> { frame([0x06], []) }
+
+pub fn look(left: Int, top: Int, scale: Int) -> List<u8> { frame([0x07], [left, top, scale]) }
 
 fn frame(start: [u8], numbers: [Int], end: [u8] = []) -> List<u8> {
   var bytes = List<u8>()
@@ -61,12 +75,14 @@ pub fn Calculator.receive(edit self, bytes: [u8]) {
 fn Calculator.read_frame(edit self, bytes: [u8]) {
   var body = cursor.new(bytes)
   match body.u8() {
-    0x81 => {
-      _ = body.bytes(12)
-      @edits_done += 1
-    }
+    0x81 => @answers.push(:done(Int(body.be64()), Int(body.be32())))
+    0x82 => @answers.push(:refused(body.u8()))
     0x83 => @read_figure(edit body)
-    else => panic("a frame wasn't DONE or FIGURE")
+    0x84 => {
+      @answers.push(:view_set)
+      @has_new_view = true
+    }
+    else => panic("a frame wasn't an answer or a FIGURE")
   }
 
   if not body.is_at_end() { panic("a frame was too long") }
@@ -74,7 +90,9 @@ fn Calculator.read_frame(edit self, bytes: [u8]) {
 
 fn Calculator.read_figure(edit self, edit body: Cursor) {
   revision = Int(body.be64())
-  if revision <= @revision { panic("a figure wasn't newer than the last") }
+  if revision < @revision { panic("a figure was older than the last") }
+  if revision == @revision and not @has_new_view { panic("a figure was sent again") }
+  @has_new_view = false
   @revision = revision
   @figures_received += 1
 

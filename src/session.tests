@@ -1,0 +1,189 @@
+// Runs generated lessons through the real main, and through a model that has no sockets. The model
+// borrows the construction, the solver and the clipping, which have claims and tests of their own.
+// So this checks all that lies between them and the wire: who is sent what, and when.
+import server/scenarios { close, write_bytes }
+import /test/support/calculator { Calculator, Item }
+import ./clip
+import ./construction { Construction, Edit }
+import ./definition { Definition, Position }
+import ./figure { solve }
+import ./helpers { point }
+import ./main
+import ./screen { Screen, View }
+
+// The definitions that each lesson begins with. Nothing is built on the last three.
+const opening: List<Definition> = [
+  point(4, -4),
+  point(14, -8),
+  :circle(1, 1, 2),
+  :line(1, 2),
+  :crossing(3, 4, :second),
+  :midpoint(1, 2),
+  point(9, -2),
+]
+
+table Seat | screen: Screen {
+  ann      | Screen { width: 24, height: 16 }
+  bob      | Screen { width: 9, height: 30 }
+}
+
+// These are small, so that requests often name the same objects, and points are often on a screen.
+type Few = u32 where 1 <= it <= 8
+type Near = i32 where -2 <= it <= 20
+type Zoom = u32 where 1 <= it <= 3
+
+type Sketch =
+  | point(Near, Near)
+  | midpoint(Few, Few)
+  | crossing(Few, Few, is_first: Bool)
+  | far_crossing(Few, Few, Few)
+  | line(Few, Few)
+  | circle(Few, Few, Few)
+
+type Action =
+  | add(Sketch)
+  | move(Few, Near, Near)
+  | redefine(Few, Sketch)
+  | remove(Few)
+  | next
+  | look(Near, Near, Zoom)
+  | reconnect
+
+// Before the action, each eager device catches up and asks again, so it is left waiting.
+data Turn { seat: Seat, action: Action, is_eager: [Bool; 2] }
+type Lesson = List<Turn> where it.size <= 12
+
+fn Sketch.definition(self) -> Definition {
+  match self {
+    :point(x, y) => point(x, -y)
+    :midpoint(a, b) => :midpoint(a, b)
+    :crossing(a, b, is_first) => :crossing(a, b, if is_first { :first } else { :second })
+    :far_crossing(a, b, other) => :crossing(a, b, :away_from(other))
+    :line(a, b) => :line(a, b)
+    :circle(center, a, b) => :circle(center, a, b)
+  }
+}
+
+fn add_frame(definition: Definition) -> List<u8> {
+  match definition {
+    :free_point(at) => calculator.add_point(at.x, at.y)
+    :midpoint(a, b) => calculator.add_midpoint(a, b)
+    :crossing(a, b, :first) => calculator.add_crossing(a, b, 1)
+    :crossing(a, b, :second) => calculator.add_crossing(a, b, 2)
+    :crossing(a, b, :away_from(other)) => calculator.add_far_crossing(a, b, other)
+    :line(a, b) => calculator.add_line(a, b)
+    :circle(center, a, b) => calculator.add_circle(center, a, b)
+  }
+}
+
+fn edit_frame(change: Edit) -> List<u8> {
+  match change {
+    :add(definition) => add_frame(definition)
+    :move(id, to) => calculator.move(id, to.x, to.y)
+    :redefine(id, definition) => calculator.redefine(id, add_frame(definition))
+    :remove(id) => calculator.remove(id)
+  }
+}
+
+// The whole screen, drawn afresh. PROTOCOL.md numbers the kinds in the order that they're declared.
+fn picture(construction: Construction, screen: Screen, view: View) -> Map<Int, Item> {
+  var items = Map<Int, Item>()
+  for id, object in solve(construction).objects {
+    strokes = object.shape.map(
+      shape => clip.draw(shape, screen, view)
+        .map(stroke => stroke.map(pixel => (Int(pixel.x), Int(pixel.y))))
+    )
+    kind = (construction.definitions.get(id) else panic("it was solved")).kind()
+    items[Int(id)] = Item { kind: u8(Int(kind) + 1), strokes }
+  }
+
+  items
+}
+
+// `real` has what the server has sent, and `model` has what it should have sent.
+data Device {
+  seat: Seat,
+  real: Calculator,
+  model: Calculator,
+  view: View = View { corner: Position { x: 0, y: 0 }, units_per_pixel: 1 },
+  has_asked: Bool = true,
+}
+
+fn Device.new(seat: Seat) -> Device {
+  blank = Calculator { width: seat.screen.width, height: seat.screen.height }
+  var device = Device { seat, real: blank, model: blank }
+  device.send(blank.hello(0, 0, 1))
+  device
+}
+
+fn Device.send(edit self, bytes: [u8]) { @real.receive(write_bytes(@seat.name, bytes, 1s).bytes()) }
+
+fn Device.submit(edit self, edit construction: Construction, change: Edit) {
+  @send(edit_frame(change))
+  id = construction.apply(change) catch refusal {
+    return @model.answers.push(:refused(u8(Int(refusal) + 1)))
+  }
+
+  @model.answers.push(:done(construction.revision, id))
+}
+
+fn Device.act(edit self, edit construction: Construction, action: Action) {
+  match action {
+    :add(sketch) => @submit(edit construction, :add(sketch.definition()))
+    :move(id, x, y) => @submit(edit construction, :move(id, Position { x, y: -y }))
+    :redefine(id, sketch) => @submit(edit construction, :redefine(id, sketch.definition()))
+    :remove(id) => @submit(edit construction, :remove(id))
+    :next => {
+      @send(calculator.next())
+      @has_asked = true
+    }
+    :look(x, y, zoom) => {
+      @send(calculator.look(-x, y, zoom))
+      @view = View { corner: Position { x: -x, y }, units_per_pixel: zoom }
+      @model.answers.push(:view_set)
+      @model.has_new_view = true
+    }
+    :reconnect => {
+      close(@seat.name)
+      self = Device(@seat)
+    }
+  }
+}
+
+fn Device.check(edit self, construction: Construction) {
+  if @has_asked and (@model.revision < construction.revision or @model.has_new_view) {
+    @model.items = picture(construction, @seat.screen, @view)
+    @model.revision = construction.revision
+    @model.figures_received += 1
+    @model.has_new_view = false
+    @has_asked = false
+  }
+
+  @send([])
+  expect @real == @model
+}
+
+test "each device is sent just what the protocol says, in any lesson" (lesson: Lesson)
+    with scenarios {
+  // A long search damages bytes in transit, and the calculator is meant to panic at those. The
+  // scenes in main.tests still try the server with them.
+  run_as_written()
+
+  scenarios.run(main.main, settings: ["--listen", "127.0.0.1:8090"], () => {
+    var construction = Construction(), devices = Seat.all.map(seat => Device(seat))
+    for edit device in devices { device.check(construction) }
+    for definition in opening { devices[0].submit(edit construction, :add(definition)) }
+
+    for turn in lesson {
+      for i, edit device in devices {
+        while turn.is_eager[i] and not device.has_asked {
+          device.act(edit construction, :next)
+          device.check(construction)
+        }
+      }
+
+      devices[Int(turn.seat)].act(edit construction, turn.action)
+      for edit device in devices { device.check(construction) }
+    }
+  })
+}
