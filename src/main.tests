@@ -141,6 +141,41 @@ test "a device that stalls in the middle of a frame is dropped" with scenarios {
   })
 }
 
+test "a connection that sends no hello is dropped after 60 seconds" with scenarios {
+  with_server(() => {
+    expect send("ann", frame(hello)[..each(0, 5)]) == []
+    wait(55s)
+    expect send("ann", []) == []
+    wait(5s)
+    expect send("ann", []) == frame("80 03")
+  })
+}
+
+test "sending a figure doesn't give a stalled frame more time" with scenarios {
+  with_server(() => {
+    join(["ann", "bob"])
+    _ = send("ann", frame(next) + frame(add_point)[..6])
+    wait(50s)
+    _ = send("bob", frame(add_point))
+    expect send("ann", []).be64(5) == 1
+    wait(12s)
+    expect send("ann", []) == frame("80 03")
+  })
+}
+
+test "a device may send a frame slowly, so long as it never pauses for 60 seconds" with scenarios {
+  with_server(() => {
+    join(["ann"])
+    request = frame(add_point)
+    for piece in request[..12].chunks(4) {
+      expect send("ann", piece) == []
+      wait(55s)
+    }
+
+    expect send("ann", request[12..]) == frame("81 0000000000000001 00000001")
+  })
+}
+
 test "a new view redraws the figure for that device alone" with scenarios {
   with_server(() => {
     join(["ann", "bob"])
@@ -211,6 +246,48 @@ test "a device that falls behind gets one combined change, and delays nobody" wi
   })
 }
 
+// Returns a pupil that hasn't read revision 503. That's a figure of 200 KB, which is more than a
+// connection holds, so the server is left waiting to write.
+fn Pupil.flood_a_classmate(edit self, name: Str) -> Pupil {
+  @send(List.filled(2, calculator.add_point(512, -512)))
+  @send(List.filled(500, calculator.add_circle(1, 1, 2)))
+  var classmate = Pupil(name, 1024, 1024)
+  classmate.send([calculator.next()])
+  @send([calculator.move(2, 1012, -512)])
+  classmate
+}
+
+test "a device that reads nothing for 55 seconds delays nobody, and catches up" with scenarios {
+  with_server(() => {
+    var ann = Pupil("ann"), deaf = ann.flood_a_classmate("deaf")
+    for x in 1..=5 {
+      wait(11s)
+      ann.send([calculator.move(2, x, -5), calculator.next()])
+      expect ann.device.pixel_of(2) == (x, 5)
+    }
+
+    // The figure that was on its way is still all from one revision.
+    deaf.send([])
+    expect deaf.device.revision == 503 and deaf.device.pixel_of(2) == (1012, 512)
+    deaf.send([calculator.next()])
+    expect deaf.device.figures_received == 3
+    expect deaf.device.items == Pupil("newcomer", 1024, 1024).device.items
+  })
+}
+
+test "a device that reads nothing is dropped after 60 seconds" with scenarios {
+  with_server(() => {
+    var ann = Pupil("ann"), deaf = ann.flood_a_classmate("deaf")
+    wait(61s)
+    rest = write_bytes("deaf", [], 1s)
+    deaf.device.receive(rest.bytes())
+    expect rest.is_closed() and deaf.device.figures_received == 1
+
+    ann.send([calculator.move(2, 3, -4), calculator.next()])
+    expect ann.device.pixel_of(2) == (3, 4)
+  })
+}
+
 test "while pupils drag at once, each figure comes from one revision" with scenarios {
   with_server(() => {
     var teacher = Pupil("teacher")
@@ -234,6 +311,36 @@ test "while pupils drag at once, each figure comes from one revision" with scena
       pupil.send([calculator.next()])
       expect pupil.device.revision == 11 and pupil.device.pixel_of(3) == (8, 0)
     }
+  })
+}
+
+// Returns the revisions that the pupil's edits made.
+fn Pupil.revisions(self) -> List<Int> {
+  @device.answers.filter_map(answer => if answer is :done(revision, _) { revision } else { none })
+}
+
+test "two devices' bursts take turns, and a watcher sees the figure meanwhile" with scenarios {
+  with_server(() => {
+    var watcher = Pupil("watcher")
+    watcher.send([calculator.add_point(0, 0), calculator.next()])
+    watcher.send([calculator.next()])
+
+    var pupils: List<Pupil> = [Pupil("ann"), Pupil("bob")]
+    burst = List.filled_by(2000, x => calculator.move(1, x, 0))
+    tasks.each(edit pupils, (_, pupil) => pupil.send(burst))
+    (anns, bobs) = (pupils[0].revisions(), pupils[1].revisions())
+    expect anns.size == 2000 and bobs.size == 2000
+
+    // One burst may arrive before the other, so only look at where they overlap.
+    (start, end) = (max(anns[0], bobs[0]), min(anns[1999], bobs[1999]))
+    expect end - start >= 2000
+    for revisions in [anns, bobs] {
+      shared_part = revisions.filter(revision => start <= revision <= end)
+      for i in 1..shared_part.size { expect shared_part[i] - shared_part[i - 1] <= 20 }
+    }
+
+    watcher.send([])
+    expect 1 < watcher.device.revision <= 20
   })
 }
 
