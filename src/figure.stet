@@ -34,6 +34,16 @@ pub fn solve(construction: Construction) -> Figure {
     }
   }
 
+  // A free point is never undefined, and nor is the midpoint of two points that are defined.
+  claim every id, definition in construction.definitions {
+    match definition {
+      :free_point(_) => is_defined(result.objects, id)
+      :midpoint(a, b) => is_defined(result.objects, id)
+        == (is_defined(result.objects, a) and is_defined(result.objects, b))
+      else => true
+    }
+  }
+
   var objects = Map<Id, Object>()
   ids = construction.definitions.keys().sorted()  // Parents have smaller ids.
   for at, id in ids {
@@ -72,7 +82,42 @@ spec fn is_defined(objects: Map<Id, Object>, id: Id) -> Bool {
 }
 
 spec fn is_placed(objects: Map<Id, Object>, id: Id, definition: Definition) -> Bool {
-  objects.get(id) is some(object) and identical(object.shape, place(definition, objects))
+  object = objects.get(id) else return false
+  object.kind == definition.kind() and identical(object.shape, place(definition, objects))
+}
+
+// If nothing that an object is built on differs between two constructions, nor does the object. So
+// it returns, exactly as it was, whatever else has happened in the meantime. `family` has the
+// object and all that it's built on.
+pub proof fn objects_return(before: Construction, after: Construction, family: Set<Id>, id: Id) {
+  require family.has(id)
+  require every member in family {
+    before.definitions.get(member) is some(definition)
+      and after.definitions.get(member) == definition
+      and every parent: Id {
+        if definition.names(parent) { family.has(parent) }
+      }
+  }
+
+  claim if solve(before) returns was and solve(after) returns now {
+    identical(was.objects.get(id), now.objects.get(id))
+  }
+
+  decreases id
+
+  definition = before.definitions.get(id) else return
+  match definition {
+    :free_point(_) => {}
+    :midpoint(a, b) | :line(a, b) | :crossing(a, b, :first | :second) => {
+      objects_return(before, after, family, a)
+      objects_return(before, after, family, b)
+    }
+    :circle(a, b, c) | :crossing(a, b, :away_from(c)) => {
+      objects_return(before, after, family, a)
+      objects_return(before, after, family, b)
+      objects_return(before, after, family, c)
+    }
+  }
 }
 
 // Returns none if a parent is undefined, or if there's no such shape where the parents are now.
