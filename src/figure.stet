@@ -1,6 +1,6 @@
 // Works out where every object of a construction is.
 import ./construction { Construction }
-import ./definition { Branch, Definition, Id, Kind }
+import ./definition { Branch, Definition, Id, Kind, Role }
 import ./geometry { Curve, Point }
 
 // A crossing beyond this has vanished. Lines that are all but parallel, built on one another, could
@@ -17,6 +17,7 @@ pub type Figure { pub readonly revision: Size, pub readonly objects: Map<Id, Obj
 
 // Starts from nothing each time, so the figure doesn't depend on how the points got where they are.
 pub fn solve(construction: Construction) -> Figure {
+  claim never panics  // So no valid edit is lost because its figure couldn't be worked out.
   claim result.revision == construction.revision
   claim every id: Id { result.objects.has(id) == construction.definitions.has(id) }
 
@@ -71,6 +72,9 @@ pub fn solve(construction: Construction) -> Figure {
       if definition.names(parent) { objects.has(parent) }
     }
 
+    prove every parent in definition.parents() { definition.names(parent.id) }
+    prove every parent in definition.parents() { offers(objects, parent.id, parent.role) }
+    prove can_place(definition, objects)
     objects[id] = Object { kind: definition.kind(), shape: place(definition, objects) }
   }
 
@@ -81,9 +85,29 @@ spec fn is_defined(objects: Map<Id, Object>, id: Id) -> Bool {
   objects.get(id) is some(object) and object.shape is not none
 }
 
+// Says that each parent has been placed, and is a point or a curve as the definition needs.
+spec fn can_place(definition: Definition, objects: Map<Id, Object>) -> Bool {
+  match definition {
+    :free_point(_) => true
+    :midpoint(a, b) | :line(a, b) => offers(objects, a, :point) and offers(objects, b, :point)
+    :crossing(a, b, branch) => offers(objects, a, :curve)
+      and offers(objects, b, :curve)
+      and if branch is :away_from(other) { offers(objects, other, :point) }
+    :circle(a, b, c) =>
+      offers(objects, a, :point) and offers(objects, b, :point) and offers(objects, c, :point)
+  }
+}
+
+spec fn offers(objects: Map<Id, Object>, id: Id, role: Role) -> Bool {
+  object = objects.get(id) else return false
+  if object.shape is some(shape) { (shape is :point(_)) == (role is :point) }
+}
+
 spec fn is_placed(objects: Map<Id, Object>, id: Id, definition: Definition) -> Bool {
   object = objects.get(id) else return false
-  object.kind == definition.kind() and identical(object.shape, place(definition, objects))
+  object.kind == definition.kind()
+    and can_place(definition, objects)
+    and identical(object.shape, place(definition, objects))
 }
 
 // If nothing that an object is built on differs between two constructions, nor does the object. So
@@ -122,6 +146,9 @@ pub proof fn objects_return(before: Construction, after: Construction, family: S
 
 // Returns none if a parent is undefined, or if there's no such shape where the parents are now.
 fn place(definition: Definition, objects: Map<Id, Object>) -> Shape? {
+  proved require can_place(definition, objects)
+
+  claim never panics
   claim every parent: Id {
     if definition.names(parent) and result is not none { is_defined(objects, parent) }
   }
@@ -140,6 +167,10 @@ fn place(definition: Definition, objects: Map<Id, Object>) -> Shape? {
 }
 
 fn place_crossing(a: Id, b: Id, branch: Branch, objects: Map<Id, Object>) -> Point? {
+  proved require can_place(:crossing(a, b, branch), objects)
+
+  claim never panics
+
   both = try geometry.crossings(try curve(objects, a), try curve(objects, b))
   chosen = match branch {
     :first => both.first
@@ -151,11 +182,19 @@ fn place_crossing(a: Id, b: Id, branch: Branch, objects: Map<Id, Object>) -> Poi
 }
 
 fn point(objects: Map<Id, Object>, id: Id) -> Point? {
+  proved require offers(objects, id, :point)
+
+  claim never panics
+
   :point(found) = try placed(objects, id).shape else panic("a construction checks roles")
   found
 }
 
 fn curve(objects: Map<Id, Object>, id: Id) -> Curve? {
+  proved require offers(objects, id, :curve)
+
+  claim never panics
+
   :curve(found) = try placed(objects, id).shape else panic("a construction checks roles")
   found
 }
