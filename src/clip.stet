@@ -20,7 +20,9 @@ data Spot { x: F64, y: F64 }
 data Span { low: F64, high: F64 }
 
 pub fn draw(shape: Shape, screen: Screen, view: View) -> List<Stroke> {
+  claim never panics except [chord_count]
   claim screen.fits(result)
+  claim result.size <= 4 and every stroke in result { 1 <= stroke.size <= 101 }
 
   match shape {
     :point(point) => draw_point(locate(point, view), screen)

@@ -3,6 +3,7 @@
 // Nothing is queued for a device. When it's ready, what it has is compared with the latest figure,
 // so the positions in between are never drawn or sent.
 import ./clip
+import ./construction { max_objects }
 import ./definition { Id, Kind }
 import ./figure { Figure, Object }
 import ./screen { Screen, Stroke, View }
@@ -19,6 +20,7 @@ pub type Feed {
   shown_revision: Size? = none,  // none if `shown` wasn't drawn in the present view
   is_ready: Bool = true,         // false from sending an update until the device asks for the next
 }
+  claim @shown.size <= max_objects
 
 pub fn Feed.new(screen: Screen, view: View) -> Feed {
   claim result.screen == screen and result.view == view and result.shown.is_empty()
@@ -59,9 +61,13 @@ pub fn Feed.advance(edit self, figure: Figure) -> Update? {
     }
   }
 
+  // It repeats nothing that the device has, and only removes what the device has and mustn't keep.
   claim if result is some(update) {
-    every id, item in update.changed { (old @shown).get(id) != item and item.fits(@screen) }
+    every id, item in update.changed { (old @shown).get(id) != item }
+      and every id in update.removed { (old @shown).has(id) and not @shown.has(id) }
   }
+
+  claim if result is some(update) { update.fits(@screen) and update.fits_a_frame() }
 
   if not @is_due(figure.revision) { return none }
   picture = render(figure.objects, @screen, @view)
@@ -93,9 +99,28 @@ spec fn Item.fits(self, screen: Screen) -> Bool {
   if @strokes is some(strokes) { screen.fits(strokes) }
 }
 
+pub spec fn Update.fits(self, screen: Screen) -> Bool {
+  every _, item in @changed { item.fits(screen) }
+}
+
+// Each count fits its field in a FIGURE, and no item's can be taken for the mark of an undefined
+// one.
+pub spec fn Update.fits_a_frame(self) -> Bool {
+  @removed.size <= 0xffff
+    and @changed.size <= 0xffff
+    and every _, item in @changed { item.fits_a_frame() }
+}
+
+pub spec fn Item.fits_a_frame(self) -> Bool {
+  if @strokes is some(strokes) {
+    strokes.size <= 4 and every stroke in strokes { 1 <= stroke.size <= 0xff }
+  }
+}
+
 fn render(objects: Map<Id, Object>, screen: Screen, view: View) -> Map<Id, Item> {
   claim every id: Id { shows(result.get(id), objects.get(id), screen, view) }
-  claim every _, item in result { item.fits(screen) }
+  claim every _, item in result { item.fits(screen) and item.fits_a_frame() }
+  claim result.size <= objects.size
 
   var picture = Map<Id, Item>()
   for id, object in objects { picture[id] = item_for(object, screen, view) }
@@ -103,7 +128,7 @@ fn render(objects: Map<Id, Object>, screen: Screen, view: View) -> Map<Id, Item>
 }
 
 fn item_for(object: Object, screen: Screen, view: View) -> Item {
-  claim shows(result, object, screen, view) and result.fits(screen)
+  claim shows(result, object, screen, view) and result.fits(screen) and result.fits_a_frame()
 
   Item { kind: object.kind, strokes: object.shape.map(shape => clip.draw(shape, screen, view)) }
 }

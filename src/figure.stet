@@ -1,5 +1,5 @@
 // Works out where every object of a construction is.
-import ./construction { Construction }
+import ./construction { Construction, max_objects }
 import ./definition { Branch, Definition, Id, Kind, Role }
 import ./geometry { Curve, Point }
 
@@ -14,6 +14,7 @@ pub data Object { kind: Kind, shape: Shape? }
 
 // One revision of a construction. Only `solve` makes a Figure, and nothing changes one.
 pub type Figure { pub readonly revision: Size, pub readonly objects: Map<Id, Object> }
+  claim @objects.size <= max_objects
 
 // Starts from nothing each time, so the figure doesn't depend on how the points got where they are.
 pub fn solve(construction: Construction) -> Figure {
@@ -48,6 +49,7 @@ pub fn solve(construction: Construction) -> Figure {
   var objects = Map<Id, Object>()
   ids = construction.definitions.keys().sorted()  // Parents have smaller ids.
   for at, id in ids {
+    invariant objects.size <= at
     invariant every done: Id { objects.has(done) == ids[..at].has(done) }
     invariant every done, earlier in construction.definitions {
       if objects.has(done) { is_placed(objects, done, earlier) }

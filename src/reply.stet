@@ -40,12 +40,24 @@ pub fn done(receipt: Receipt) -> List<u8> {
 pub fn refused(refusal: Refusal) -> List<u8> { frame(0x82, [refusal_code(refusal)]) }
 
 pub fn figure(update: Update) -> List<u8> {
+  proved require update.fits_a_frame()
+
+  claim never panics
+
   var fields = List<u8>()
   fields.put_be64(u64(update.revision))
   fields.put_be16(u16(update.removed.size))
-  for id in update.removed { fields.put_be32(id) }
+  for at, id in update.removed {
+    invariant fields.size == 10 + 4 * at
+
+    fields.put_be32(id)
+  }
+
   fields.put_be16(u16(update.changed.size))
   for id, item in update.changed {
+    invariant fields.size
+      <= 12 + 4 * update.removed.size + 4100 * (update.changed.size - _rest.size())
+
     fields.put_be32(id)
     put_item(edit fields, item)
   }
@@ -54,10 +66,19 @@ pub fn figure(update: Update) -> List<u8> {
 }
 
 fn put_item(edit fields: List<u8>, item: Item) {
+  proved require item.fits_a_frame() and fields.size <= 1 << 30
+
+  claim never panics
+
+  // Four strokes of 255 pixels fit in this. It shows that a whole frame's length fits in a u32.
+  claim fields.size <= old fields.size + 4096
+
   fields.push(kind_code(item.kind))
   strokes = item.strokes else return fields.push(undefined_mark)
   fields.push(u8(strokes.size))
-  for stroke in strokes {
+  for at, stroke in strokes {
+    invariant fields.size <= old fields.size + 2 + 1021 * at
+
     fields.push(u8(stroke.size))
     for pixel in stroke {
       fields.put_be16(pixel.x)

@@ -19,6 +19,9 @@ pub fn handle_connection(edit connection: Connection) fails EndReason {
 }
 
 fn serve(edit connection: Connection) {
+  // Each figure that's written fits the screen that this device gave in its hello.
+  claim before reply.figure(update) { last read_hello returned first and update.fits(first.screen) }
+
   var feed = read_hello(edit connection)
   loop {
     while take_request(edit connection) is some(asked) {
