@@ -142,6 +142,24 @@ test "a line's crossings vanish together, and each comes back as itself" {
   expect figure.has_point(7, -400, 0) and figure.has_point(8, 400, 0)
 }
 
+test "sides go by the order in a definition, and not by which id is smaller" {
+  var construction = line_and_circle(each(true, false))
+  _ = construction.apply(:redefine(5, :line(2, 1)))
+  expect solve(construction).has_point(7, 400, 0) and solve(construction).has_point(8, -400, 0)
+
+  construction = two_circles()
+  _ = construction.apply(:redefine(7, :crossing(6, 5, :first)))
+  expect solve(construction).has_point(7, 400, -300)
+}
+
+test "where curves meet just once, every branch is that crossing" {
+  var construction = line_and_circle(true)
+  _ = construction.drag(4, 0, 0)
+  _ = construction.apply(:redefine(6, each(:circle(3, 3, 4), :line(3, 4))))
+  _ = construction.apply(:redefine(7, :crossing(5, 6, each(:first, :second, :away_from(2)))))
+  expect solve(construction).has_point(7, 0, 0)
+}
+
 type Pair = line_and_circle | circle_and_line | two_circles
 type Grid = Int where -4 <= it <= 4
 type Handle = u32 where 1 <= it <= 4
