@@ -1,5 +1,6 @@
 import codec
-import ./construction { Construction }
+import /test/support/calculator
+import ./construction { Construction, Edit }
 import ./definition { Definition, Position }
 
 // Reads hexadecimal digits, which may have spaces among them.
@@ -17,4 +18,25 @@ pub fn construction_of(definitions: [Definition]) -> Construction {
   var construction = Construction()
   for definition in definitions { _ = construction.apply(:add(definition)) }
   construction
+}
+
+fn add_frame(definition: Definition) -> List<u8> {
+  match definition {
+    :free_point(at) => calculator.add_point(at.x, at.y)
+    :midpoint(a, b) => calculator.add_midpoint(a, b)
+    :crossing(a, b, :first) => calculator.add_crossing(a, b, 1)
+    :crossing(a, b, :second) => calculator.add_crossing(a, b, 2)
+    :crossing(a, b, :away_from(other)) => calculator.add_far_crossing(a, b, other)
+    :line(a, b) => calculator.add_line(a, b)
+    :circle(center, a, b) => calculator.add_circle(center, a, b)
+  }
+}
+
+pub fn edit_frame(change: Edit) -> List<u8> {
+  match change {
+    :add(definition) => add_frame(definition)
+    :move(id, to) => calculator.move(id, to.x, to.y)
+    :redefine(id, definition) => calculator.redefine(id, add_frame(definition))
+    :remove(id) => calculator.remove(id)
+  }
 }

@@ -9,6 +9,22 @@ import ./screen { Screen, View }
 expect refused(:full) == helpers.frame("82 01")
 expect goodbye(:server_full) == helpers.frame("80 02")
 
+test "a receipt's numbers arrive whole" (receipt: Receipt) {
+  var device = Calculator { width: 1, height: 1 }
+  device.receive(done(receipt))
+  expect device.answers == [:done(receipt.revision, receipt.id)]
+}
+
+test "one figure can replace all 1000 objects, late in a construction's life" {
+  ids = List.filled_by(2000, i => Id(0xffff_ffff - i))
+  item = Item { kind: :line, strokes: none }
+  (older, newer) = (Map.of(ids[..1000], id => (id, item)), Map.of(ids[1000..], id => (id, item)))
+  var device = Calculator { width: 1, height: 1 }
+  device.receive(figure(Update { revision: 1, removed: [], changed: older }))
+  device.receive(figure(Update { revision: 1 << 50, removed: older.keys(), changed: newer }))
+  expect device.revision == 1 << 50 and device.items.keys() == newer.keys().map(id => Int(id))
+}
+
 type Step = midpoint(u8, u8) | line(u8, u8) | circle(u8, u8, u8) | crossing(u8, u8, u8)
 
 // Picks among the objects that have the right role, so that no step is refused.

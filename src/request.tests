@@ -1,4 +1,5 @@
-import ./helpers { frame, hex }
+import /test/support/calculator { Calculator }
+import ./helpers { edit_frame, frame, hex }
 
 fn parse(body: Str) -> Request {
   (request, size) = parse_frame(frame(body)) else panic("the frame is whole")
@@ -29,6 +30,26 @@ test "a screen has 1 to 1024 pixels each way, and a pixel is at least one unit" 
 
   start = each("47454f32 0060 0040", "47454f31 0000 0040", "47454f31 0060 0401")
   expect parse("01 {start} ffffffff 00000002 00000003") fails Malformed {}
+}
+
+fn written(request: Request) -> List<u8> {
+  match request {
+    :hello(screen, view) => Calculator { width: screen.width, height: screen.height }.hello(
+      view.corner.x, view.corner.y, view.units_per_pixel,
+    )
+    :change(change) => edit_frame(change)
+    :next => calculator.next()
+    :look(view) => calculator.look(view.corner.x, view.corner.y, view.units_per_pixel)
+  }
+}
+
+test "any request is read as a calculator wrote it, whatever follows it" (
+  request: Request,
+  rest: List<u8>,
+) {
+  bytes = written(request)
+  expect parse_frame(bytes + rest) == (request, bytes.size)
+  for size in 0..bytes.size { expect parse_frame(bytes[..size]) is none }
 }
 
 test "part of a frame waits for the rest" {

@@ -7,7 +7,7 @@ import ./clip
 import ./construction { Construction, Edit }
 import ./definition { Definition, Position }
 import ./figure { solve }
-import ./helpers { point }
+import ./helpers { edit_frame, point }
 import ./main
 import ./screen { Screen, View }
 
@@ -61,27 +61,6 @@ fn Sketch.definition(self) -> Definition {
     :far_crossing(a, b, other) => :crossing(a, b, :away_from(other))
     :line(a, b) => :line(a, b)
     :circle(center, a, b) => :circle(center, a, b)
-  }
-}
-
-fn add_frame(definition: Definition) -> List<u8> {
-  match definition {
-    :free_point(at) => calculator.add_point(at.x, at.y)
-    :midpoint(a, b) => calculator.add_midpoint(a, b)
-    :crossing(a, b, :first) => calculator.add_crossing(a, b, 1)
-    :crossing(a, b, :second) => calculator.add_crossing(a, b, 2)
-    :crossing(a, b, :away_from(other)) => calculator.add_far_crossing(a, b, other)
-    :line(a, b) => calculator.add_line(a, b)
-    :circle(center, a, b) => calculator.add_circle(center, a, b)
-  }
-}
-
-fn edit_frame(change: Edit) -> List<u8> {
-  match change {
-    :add(definition) => add_frame(definition)
-    :move(id, to) => calculator.move(id, to.x, to.y)
-    :redefine(id, definition) => calculator.redefine(id, add_frame(definition))
-    :remove(id) => calculator.remove(id)
   }
 }
 
