@@ -1,5 +1,6 @@
 import ./definition { Position }
 import ./geometry
+import ./screen { Scale }
 
 // Its pixels are 10 units wide, and the plane's origin is at pixel (48, 32).
 const calculator = Screen { width: 96, height: 64 }
@@ -158,4 +159,71 @@ test "circles of all sizes are drawn on the largest screen, in short strokes" {
     screen,
     spot => ((spot.x - F64(center)).hypot(spot.y - F64(center)) - F64(radius)).abs(),
   )
+}
+
+test "lines run right across the largest screen" {
+  screen = Screen { width: 1024, height: 1024 }
+  view = View { corner: Position { x: 0, y: 0 }, units_per_pixel: 1 }
+  (run, rise) = each((1, 0), (0, -1), (1, 1), (-7, 3))
+  strokes = draw(ruled(at(600, -400), at(600 + run, -400 - rise)), screen, view)
+  expect_faithful(strokes, screen, spot => {
+    ((spot.x - 600.0) * F64(rise) - (spot.y - 400.0) * F64(run)).abs() / F64(run).hypot(F64(rise))
+  })
+}
+
+type Index = Int where -2 <= it <= 1025
+type Percent = Int where -48 <= it <= 48
+
+test "a point lands on its own pixel, in any view" (
+  screen: Screen,
+  view: View,
+  column: Index,
+  row: Index,
+  off_center: [Percent; 2],
+) {
+  scale = Int(view.units_per_pixel)
+  x = view.corner.x + column * scale + off_center[0] * scale / 100
+  y = view.corner.y - row * scale + off_center[1] * scale / 100
+  strokes = draw(:point(at(x, y)), screen, view)
+  if 0 <= column < screen.width and 0 <= row < screen.height {
+    expect strokes == [[Pixel { x: u16(column), y: u16(row) }]]
+  } else {
+    expect strokes == []
+  }
+}
+
+type Doublings = Int where 0 <= it <= 28
+
+// Doubling a float is exact, so this carries the tests above over to the largest scales.
+test "a figure that grows with the scale looks the same" (
+  n: [Near; 4],
+  zoom: Zoom,
+  doublings: Doublings,
+) {
+  if n[0] == n[2] and n[1] == n[3] { return }
+  pictures = [1, 1 << doublings].map(factor => {
+    (a, b) = (at(n[0] * factor, n[1] * factor), at(n[2] * factor, n[3] * factor))
+    view = View { corner: Position { x: 0, y: 0 }, units_per_pixel: Scale(zoom * factor) }
+    draw(ruled(a, b), calculator, view) + draw(through(a, b), calculator, view)
+  })
+
+  expect pictures[0] == pictures[1]
+}
+
+type UpToHorizon = Int where -1_000_000_000_000 <= it <= 1_000_000_000_000
+type Shrinking = Int where 0 <= it <= 40
+
+// `chord_count` has the one panic in drawing that isn't proved to be out of reach.
+test "any circle through the largest screen is drawn, with chords to spare" (
+  column: Side,
+  row: Side,
+  center: [UpToHorizon; 2],
+  shrinking: [Shrinking; 2],
+) {
+  (run, rise) = (center[0] >> shrinking[0], center[1] >> shrinking[1])
+  if run == 0 and rise == 0 { return }
+  screen = Screen { width: 1024, height: 1024 }
+  view = View { corner: Position { x: 1, y: -1 }, units_per_pixel: 1 }
+  strokes = draw(through(at(column + run, rise - row), at(column, -row)), screen, view)
+  expect strokes != [] and strokes.all(stroke => stroke.size <= 50)
 }
