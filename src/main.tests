@@ -53,6 +53,14 @@ test "a malformed frame ends the connection, and nothing after it is done" with 
   })
 }
 
+test "requests ahead of a malformed frame are still done and answered" with scenarios {
+  with_server(() => {
+    join(["ann"])
+    reply = write_bytes("ann", frame(add_point) + frame("7f"), 1s)
+    expect reply.bytes() == frame("81 0000000000000001 00000001") + frame("80 01")
+  })
+}
+
 test "devices that add at once each get an id of their own" with scenarios {
   with_server(() => {
     join(["device-0", "device-1", "device-2"])
@@ -361,5 +369,40 @@ test "a shutdown says goodbye, and doesn't wait for an idle device" with scenari
     expect since.exit_codes() == [0]
     expect checkpoint().at - since.at < 1000
     expect send("ann", []) == frame("80 04")
+  })
+}
+
+test "a shutdown says goodbye to a connection that hasn't said hello" with scenarios {
+  with_server(() => {
+    expect send("ann", []) == []
+    since = checkpoint()
+    send_sigterm()
+    expect checkpoint().at - since.at < 1000
+    expect send("ann", []) == frame("80 04")
+  })
+}
+
+// The real limit depends on the machine's memory.
+fn main_with_one_seat() -> u8 {
+  with Classroom = classroom.new() {
+    _ = listener.serve(
+      "127.0.0.1",
+      8090,
+      listener.Options { ..session.options, max_connections: 1 },
+      _ => {},
+      connection => session.handle_connection(edit connection),
+      session.send_goodbye,
+    )
+  }
+
+  0
+}
+
+test "a full server turns a newcomer away, and a silent watcher keeps its place" with scenarios {
+  scenarios.run(main_with_one_seat, () => {
+    join(["ann"])
+    wait(10m)
+    expect write_bytes("bob", frame(hello), 30s).bytes() == frame("80 02")
+    expect send("ann", frame(add_point)) == frame("81 0000000000000001 00000001")
   })
 }
