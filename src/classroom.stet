@@ -23,6 +23,9 @@ fn board_for(take construction: Construction) -> Board {
 }
 
 fn Board.apply(edit self, change: Edit) -> Receipt fails Refusal {
+  claim succeeds == (old @construction).allows(change)
+  claim if fails { identical(self, old self) } else { result.revision == @figure.revision }
+
   id = @construction.apply(change)
   @figure = Frozen.of(solve(@construction))
   Receipt { revision: @construction.revision, id }

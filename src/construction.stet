@@ -139,7 +139,7 @@ fn Construction.is_in_use(self, id: Id) -> Bool {
 // The rest of this file says what PROTOCOL.md allows, for the claims on `apply`. It spells out the
 // roles and limits again, so that a slip in `role`, `parents` or a constant can't change both.
 
-spec fn Construction.allows(self, change: Edit) -> Bool {
+pub spec fn Construction.allows(self, change: Edit) -> Bool {
   match change {
     :add(definition) => @has_room() and @can_build(definition)
     :move(id, _) => @definitions.get(id) is some(:free_point(_))

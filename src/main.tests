@@ -71,6 +71,17 @@ test "devices that add at once each get an id of their own" with scenarios {
   })
 }
 
+test "if one device removes a point as another builds on it, just one of them does" with scenarios {
+  with_server(() => {
+    join(["ann", "bob"])
+    _ = send("ann", frame(add_point))
+    requests = [("ann", "05 00000001"), ("bob", "02 04 00000001 00000001")]
+    replies = simulate(only: [], () => tasks.map(requests, ((who, body)) => send(who, frame(body))))
+    expect replies == [frame("81 0000000000000002 00000001"), frame("82 02")]
+      or replies == [frame("82 06"), frame("81 0000000000000002 00000002")]
+  })
+}
+
 test "a connection has to begin with a hello, and soon" with scenarios {
   with_server(() => {
     reply = write_bytes("ann", frame(add_point), 1s)
