@@ -4,6 +4,9 @@
 - **Should the construction outlive the server?** The spec doesn't ask, so it's kept in memory, and a restart begins an empty one.
 - **Who may change what?** The spec has no teacher and no owners, so any device that can connect may change any object. Run the server only on the classroom's network.
 - **What does "which crossing is which" mean when a figure turns inside out?** Here a crossing is known by its side, and not by where it last was. So the same free points always give the same figure, however they got there. The price is that two crossings trade places if a line's two points, or two circles' centers, are dragged through each other.
+- **Should rule 3 allow two more swaps?** Both follow from PROTOCOL.md's definition of the branches, so preventing them would change the protocol. Until that's decided, they break rule 3 as it's written.
+  - If one of a line's points is where two other lines cross, and those are dragged past parallel, that point comes back from the opposite side. The line then heads the other way, so its crossings with a circle trade places. The same goes for a circle's center.
+  - Branch `03` jumps to the twin when its point comes nearer to the crossing that it had chosen. That can't happen if the point is on both curves, which is what the branch is for, but the server accepts any point.
 
 ## Rules that must always hold
 1. No object depends on itself, or on an object that is gone.

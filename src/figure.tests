@@ -160,6 +160,33 @@ test "where curves meet just once, every branch is that crossing" {
   expect solve(construction).has_point(7, 0, 0)
 }
 
+// The next two follow PROTOCOL.md, but twins do trade places in them. See NOTES.md's open
+// questions.
+test "a line turns around when one of its points goes off to infinity and comes back" {
+  var construction = helpers.construction_of([
+    free(0, 0),
+    free(500, 0),
+    free(0, 100),
+    free(500, 99),
+    :line(1, 2),
+    :line(3, 4),
+    :crossing(5, 6, :first),
+    :line(1, 7),
+    :circle(1, 1, 2),
+    :crossing(8, 9, :first),
+  ])
+  expect solve(construction).has_point(10, -500, 0)
+  expect construction.drag(4, 500, 100).undefined() == [7, 8, 10]
+  expect construction.drag(4, 500, 101).has_point(10, 500, 0)
+}
+
+test "the farther crossing changes when a point that isn't on the curves passes the middle" {
+  var construction = line_and_circle(true)
+  _ = construction.apply(:redefine(8, :crossing(5, 6, :away_from(1))))
+  expect construction.drag(1, -1, 0).has_point(8, 400, 0)
+  expect construction.drag(1, 1, 0).has_point(8, -400, 0)
+}
+
 type Pair = line_and_circle | circle_and_line | two_circles
 type Grid = Int where -4 <= it <= 4
 type Handle = u32 where 1 <= it <= 4
