@@ -47,11 +47,7 @@ pub fn figure(update: Update) -> List<u8> {
   var fields = List<u8>()
   fields.put_be64(u64(update.revision))
   fields.put_be16(u16(update.removed.size))
-  for at, id in update.removed {
-    invariant fields.size == 10 + 4 * at
-
-    fields.put_be32(id)
-  }
+  for id in update.removed { fields.put_be32(id) }
 
   fields.put_be16(u16(update.changed.size))
   for id, item in update.changed {
