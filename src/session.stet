@@ -45,6 +45,10 @@ fn serve(edit connection: Connection) {
 }
 
 fn read_hello(edit connection: Connection) -> Feed {
+  claim if succeeds {
+    last take_request returned some(:hello(screen, _)) and result.screen == screen
+  }
+
   connection.mark_idle()
   loop {
     match take_request(edit connection) {
