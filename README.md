@@ -34,16 +34,29 @@ It prints `(0, 20, 95, 20)`, the pixels where the line meets the screen's edges.
 
 ## What's proved
 - No object depends on itself, directly or through others, or on an object that is gone.
-- An edit changes just the object that it's about, and makes the next revision. A refused one changes nothing, and a drag of a free point is never refused.
-- Everything built on an undefined object is undefined.
-- The shared figure is computed from the present definitions alone, and each object from its parents in that same figure. So objects return when what they're built on does.
-- An update takes a device from the picture that it had to the picture of one revision, and repeats nothing that it has. There's an update just when the device has asked for one and is behind.
-- Every pixel in an update is on that device's screen.
+- An edit is done if PROTOCOL.md allows it, and refused if not, for a reason that's true of it. A refused one changes nothing.
+- An edit changes just the object that it's about, and makes the next revision. Ids count up by one, and aren't used again.
+- The shared figure is always that of the present revision, and each object is computed from its parents in that same figure. Computing it never panics.
+- Everything built on an undefined object is undefined. A free point never is, and nor is the midpoint of two defined points.
+- An object comes back exactly as it was once the definitions that it's built on do, whatever else has changed. When a line, a circle or a crossing exists, and where, is only tested.
+- An update takes a device from the picture that it had to the picture of one revision. It repeats nothing that the device has, and removes only what has gone. There's an update just when the device has asked for one and is behind.
+- Every pixel in an update that a connection writes is on the screen from that device's HELLO. That rests on a final clamp, so it doesn't say that the pixel is the right one.
+- Every such update's counts and length fit a FIGURE's fields, so writing it never panics.
 
-These proofs are about edits, figures and updates as values. The code that carries them to and from the sockets is only tested. They don't rule out a panic, which would end the connection that met it and leave the construction as it was.
+The proofs begin at a request that has been parsed, and end at an update that's about to become bytes. They don't say that a connection passes each edit on, or that it sends each update.
+
+## What's checked as it runs
+- An arc may need at most 100 chords. That's the one way that clipping can panic, and in tests no circle needs half as many.
+- Outside solving, clipping and writing a FIGURE, the usual guards against overflow remain.
+
+A panic would end the connection that met it, and leave the construction whole.
 
 ## What's only tested
-- The arithmetic: where curves cross, which crossing is which, and that constructed tangents and parallels survive rounding.
-- That the strokes follow the true curves to within a pixel.
-- Reading and writing frames, waking the devices that wait, devices that edit at once, and shutdown.
+- The arithmetic: where curves cross, that constructed tangents and parallels survive rounding, and both sides of each tolerance and of the horizon.
+- Which crossing is which. Two circles, and a line and a circle, are followed through generated drags. NOTES.md has the cases in which twins do trade places.
+- That a point lands on its own pixel, and that strokes follow the true curves to within a pixel.
+- The bytes of each frame, against a calculator that's written from PROTOCOL.md.
+- Who is sent what, and when. Generated lessons with every kind of request are compared with a model, which shows that each edit wakes the devices that wait.
+- That a device that reads nothing, or sends a burst, holds nobody else up, and the 60-second limits. These run on a simulated network and clock.
+- Devices that edit at once, a full server, and shutdown.
 - The largest load, which is 1000 objects, mostly moving circles, on 40 screens of 1024 by 1024. There an edit takes about 0.1 ms, and a device's figure about 3 ms.
