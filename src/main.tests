@@ -212,6 +212,10 @@ test "a new view redraws the figure for that device alone" with scenarios {
 data Pupil { name: Text, device: Calculator }
 
 fn Pupil.new(name: Str, width: Int = 96, height: Int = 64) -> Pupil {
+  // A long search damages bytes in transit, and the calculator is meant to panic at those. The
+  // scenes that have no pupil still try the server with them.
+  run_as_written()
+
   var pupil = Pupil { name, device: Calculator { width, height } }
   pupil.send([pupil.device.hello(0, 0, 1)])
   pupil
