@@ -337,11 +337,6 @@ test "while pupils drag at once, each figure comes from one revision" with scena
   })
 }
 
-// Returns the revisions that the pupil's edits made.
-fn Pupil.revisions(self) -> List<Int> {
-  @device.answers.filter_map(answer => if answer is :done(revision, _) { revision } else { none })
-}
-
 test "two devices' bursts take turns, and a watcher sees the figure meanwhile" with scenarios {
   with_server(() => {
     var watcher = Pupil("watcher")
@@ -351,7 +346,7 @@ test "two devices' bursts take turns, and a watcher sees the figure meanwhile" w
     var pupils: List<Pupil> = [Pupil("ann"), Pupil("bob")]
     burst = List.filled_by(2000, x => calculator.move(1, x, 0))
     tasks.each(edit pupils, (_, pupil) => pupil.send(burst))
-    (anns, bobs) = (pupils[0].revisions(), pupils[1].revisions())
+    (anns, bobs) = (pupils[0].device.revisions_made(), pupils[1].device.revisions_made())
     expect anns.size == 2000 and bobs.size == 2000
 
     // One burst may arrive before the other, so only look at where they overlap.

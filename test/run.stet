@@ -11,6 +11,7 @@ const class_size = 40
 const object_count = 1000
 const drags_each = 20
 const burst_size = 5000
+const shutdown_goodbye: [u8; 6] = [0, 0, 0, 2, 0x80, 4]
 
 type Device { socket: net.Conn, state: Calculator }
 
@@ -45,6 +46,16 @@ fn Device.catch_up(edit self, revision: Int) {
     @socket.add(calculator.next())
     @read_until(state => state.figures_received > received)
   }
+}
+
+fn Device.read_until_shutdown(edit self) {
+  var rest = List<u8>()
+  while (@socket.next() catch _ { panic("a connection was reset") }) is some(bytes) {
+    rest.extend(bytes)
+  }
+
+  @state.receive(rest.strip_suffix(shutdown_goodbye) else panic("a device wasn't told goodbye"))
+  if @state.unread != [] { panic("a frame was cut short") }
 }
 
 // Circles that fill the screen take the most work to draw, and their crossings the most to solve.
@@ -103,8 +114,17 @@ fn main() {
   if pupils.any(pupil => pupil.state.items != sleeper.state.items) { panic("the screens differ") }
 
   // On Windows, :term is a kill.
-  stopped = exec.stop(server, :term, 10s)
-  if stopped is not :exited(0) and Process.system() is not :windows {
-    panic("the server didn't stop cleanly")
-  }
+  if Process.system() is :windows { return }
+
+  // The server is stopped with far more work waiting than a shutdown has time for.
+  for pupil in pupils { pupil.socket.add(burst) }
+  pupils[0].read_until(state => state.answers.size > drags_each)
+  _ = tasks.all(
+    () => tasks.each(edit pupils, (_, pupil) => pupil.read_until_shutdown()),
+    () => if exec.stop(server, :term, 4s) is not :exited(0) {
+      panic("the server didn't stop cleanly, and in time")
+    },
+  )
+  made = pupils.flat_map(pupil => pupil.state.revisions_made()).filter(later => later > revision)
+  if made.max() != revision + made.size { panic("an edit was done but not answered") }
 }

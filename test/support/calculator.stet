@@ -135,3 +135,8 @@ pub fn Calculator.pixel_of(self, id: Int) -> Pixel? {
 pub fn Calculator.undefined(self) -> List<Int> {
   @items.filter_map((id, item) => if item.strokes is none { id } else { none }).sorted()
 }
+
+// Returns the revisions that this device's own edits made.
+pub fn Calculator.revisions_made(self) -> List<Int> {
+  @answers.filter_map(answer => if answer is :done(revision, _) { revision } else { none })
+}
