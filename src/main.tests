@@ -392,6 +392,41 @@ test "a shutdown says goodbye to a connection that hasn't said hello" with scena
   })
 }
 
+type Errand = drag | refused_edit | look
+type Errands = List<Errand> where 1 <= it.size <= 3
+
+fn Errand.request(self) -> List<u8> {
+  match self {
+    :drag => calculator.move(1, 2, 3)
+    :refused_edit => calculator.remove(2)
+    :look => calculator.look(0, 0, 1)
+  }
+}
+
+// The burst arrives with the signal. Work takes no time in a scene, so this counts the answers, and
+// test/run.stet stops the server partway through bursts.
+test "a shutdown doesn't wait for a burst, and ends it with a goodbye" (
+  errands: Errands,
+  is_cut_short: Bool,
+) with scenarios {
+  with_server(() => {
+    var ann = Pupil("ann")
+    ann.send([calculator.add_point(0, 0)])
+    burst = List.filled_by(2000, i => errands[i % errands.size].request()).join([])
+    since = checkpoint()
+    (reply, _) = tasks.all(
+      () => write_bytes("ann", burst[..burst.size - if is_cut_short { 1 } else { 0 }], 1s),
+      () => send_sigterm(),
+    )
+    expect since.exit_codes() == [0] and reply.is_closed()
+
+    bytes = reply.bytes()
+    expect bytes.ends_with(frame("80 04"))
+    ann.device.receive(bytes[..bytes.size - 6])
+    expect ann.device.unread == [] and ann.device.answers.size <= 20
+  })
+}
+
 // The real limit depends on the machine's memory.
 fn main_with_one_seat() -> u8 {
   with Classroom = classroom.new() {

@@ -22,6 +22,9 @@ fn serve(edit connection: Connection) {
   // Each figure that's written fits the screen that this device gave in its hello.
   claim before reply.figure(update) { last read_hello returned first and update.fits(first.screen) }
 
+  // No edit is begun during a shutdown, when there may be no time left to answer it.
+  claim before classroom.submit(_) { last listener.is_draining returned false }
+
   var feed = read_hello(edit connection)
   loop {
     while take_request(edit connection) is some(asked) {
