@@ -61,7 +61,7 @@ The empty construction is revision 0, and each edit that's done makes the next. 
 | 1 | A frame was malformed |
 | 2 | The server has no room for this connection |
 | 3 | The device took too long to send a frame |
-| 4 | The server is shutting down |
+| 4 | The server is shutting down. A request that hasn't been answered wasn't done |
 
 | REFUSED | Reason |
 |-|-|

@@ -28,6 +28,8 @@ fn serve(edit connection: Connection) {
   var feed = read_hello(edit connection)
   loop {
     while take_request(edit connection) is some(asked) {
+      // A wait would notice a shutdown, but a busy device's next request is always there already.
+      if listener.is_draining() { fail EndReason.draining }
       answer(edit connection, edit feed, asked)
       connection.mark_idle()
       _ = tasks.yield_now()  // One device's burst of requests mustn't hold up the others.
