@@ -126,6 +126,15 @@ test "each kind of edit reaches every device that's waiting" with scenarios {
   })
 }
 
+test "a NEXT that arrives with the HELLO still brings a figure of its own" with scenarios {
+  with_server(() => {
+    join(["ann"])
+    expect send("bob", frame(hello) + frame(next)) == frame("83 0000000000000000 0000 0000")
+    _ = send("ann", frame(add_point))
+    expect send("bob", []) == frame("83 0000000000000001 0000 0001 00000001 01 01 01 0037 0022")
+  })
+}
+
 test "asking twice doesn't bring two figures" with scenarios {
   with_server(() => {
     join(["ann", "bob"])
