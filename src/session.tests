@@ -166,3 +166,40 @@ test "each device is sent just what the protocol says, in any lesson" (lesson: L
     }
   })
 }
+
+type Batch = List<Action> where it.size <= 6
+
+fn Action.request(self) -> List<u8> {
+  match self {
+    :add(sketch) => edit_frame(:add(sketch.definition()))
+    :move(id, x, y) => edit_frame(:move(id, Position { x, y: -y }))
+    :redefine(id, sketch) => edit_frame(:redefine(id, sketch.definition()))
+    :remove(id) => edit_frame(:remove(id))
+    :next => calculator.next()
+    :look(x, y, zoom) => calculator.look(-x, y, zoom)
+    :reconnect => []
+  }
+}
+
+// In a lesson, a device waits for each answer. Here it sends its HELLO and a batch of requests
+// without waiting, and they arrive in two pieces. A lost NEXT would leave its screen frozen.
+test "each request is answered, however the bytes arrive" (batch: Batch, held_back: u8)
+    with scenarios {
+  run_as_written()
+
+  scenarios.run(main.main, settings: ["--listen", "127.0.0.1:8090"], () => {
+    var ann = Device(:ann), bob = Calculator { width: 9, height: 30 }
+    for definition in opening { ann.send(edit_frame(:add(definition))) }
+
+    bytes = bob.hello(0, 0, 1) + batch.flat_map(action => action.request())
+    cut = bytes.size - Int(held_back) % bytes.size
+    for piece in [bytes[..cut], bytes[cut..]] { bob.receive(write_bytes("bob", piece, 1s).bytes()) }
+    expect bob.answers.size == batch.count(action => action is not :next | :reconnect)
+
+    // Now there's certainly a newer figure. Several NEXTs may share one.
+    ann.send(calculator.add_point(0, 0))
+    bob.receive(write_bytes("bob", [], 1s).bytes())
+    nexts = batch.count(action => action is :next)
+    expect 1 + min(nexts, 1) <= bob.figures_received <= 1 + nexts
+  })
+}
