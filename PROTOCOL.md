@@ -19,7 +19,7 @@ A *view* is the position at the center of the screen's top left pixel, and then 
 
 HELLO comes first, and only once. The width and height are from 1 to 1024 pixels. A frame that isn't exactly one of these, or is out of range, ends the connection.
 
-A device may send many requests without waiting. DONE, REFUSED and VIEW SET come in the order of their requests, and a FIGURE may come anywhere among them.
+A device may send many requests without waiting. DONE, REFUSED and VIEW SET come in the order of their requests, and a FIGURE may come anywhere among them. The first FIGURE comes before them all.
 
 ### Definitions
 | Byte | Kind | Role | Fields |

@@ -61,6 +61,14 @@ test "requests ahead of a malformed frame are still done and answered" with scen
   })
 }
 
+test "the first figure comes before anything that was sent with the HELLO" with scenarios {
+  (request, answer) = each((add_point, "81 0000000000000001 00000001"), ("7f", "80 01"))
+  with_server(() => {
+    expect send("ann", frame(hello) + frame(request))
+      == frame("83 0000000000000000 0000 0000") + frame(answer)
+  })
+}
+
 test "devices that add at once each get an id of their own" with scenarios {
   with_server(() => {
     join(["device-0", "device-1", "device-2"])

@@ -26,6 +26,9 @@ fn serve(edit connection: Connection) {
   claim before classroom.submit(_) { last listener.is_draining returned false }
 
   var feed = read_hello(edit connection)
+
+  // HELLO is answered at once, or a NEXT that came with it would be spent on the first figure.
+  send_figure_if_due(edit connection, edit feed)
   loop {
     while take_request(edit connection) is some(asked) {
       // A wait would notice a shutdown, but a busy device's next request is always there already.
@@ -35,12 +38,9 @@ fn serve(edit connection: Connection) {
       _ = tasks.yield_now()  // One device's burst of requests mustn't hold up the others.
     }
 
-    if feed.advance(classroom.latest_figure()) is some(update) {
-      connection.send(reply.figure(update))
-    }
+    send_figure_if_due(edit connection, edit feed)
 
     // A device may only watch, so it has no time limit. TCP keepalive drops a dead one.
-    connection.mark_idle()
     _ = connection.wait_for_more_input_or(
       classroom.figure_changed,
       forever,
@@ -84,6 +84,14 @@ fn answer(edit connection: Connection, edit feed: Feed, asked: Request) {
       connection.send(reply.view_set())
     }
   }
+}
+
+fn send_figure_if_due(edit connection: Connection, edit feed: Feed) {
+  if feed.advance(classroom.latest_figure()) is some(update) {
+    connection.send(reply.figure(update))
+  }
+
+  connection.mark_idle()
 }
 
 // The listener calls this whenever a connection ends, unless handle_connection returned normally.
