@@ -315,6 +315,18 @@ test "a device that reads nothing for 55 seconds delays nobody, and catches up" 
   })
 }
 
+// The server learns of a device's reading in steps, which the listener says may be 360 KB. Between
+// steps, a device that reads steadily looks like one that has stopped.
+test "a device that reads at 9600 baud or more is never cut off" with scenarios {
+  bytes_per_second = each(960, 1920, 5760)
+  with_server(() => {
+    var ann = Pupil("ann"), slow = ann.flood_a_classmate("slow")
+    wait(Duration.from_seconds((360 << 10) / bytes_per_second))
+    slow.send([calculator.add_point(0, 0)])
+    expect slow.device.revision == 503 and slow.device.answers == [:done(504, 503)]
+  })
+}
+
 test "a device that reads nothing is dropped after 60 seconds" with scenarios {
   with_server(() => {
     var ann = Pupil("ann"), deaf = ann.flood_a_classmate("deaf")
