@@ -20,4 +20,5 @@
 ## Other rules
 - Points coincide, and curves touch, when they're within 10^-12 units. Lines are parallel when they're within 10^-18 radians.
 - A crossing with a coordinate beyond 10^12 units has vanished.
-- A device that has said HELLO may be silent for as long as it likes. It's dropped after 60 seconds of silence before that or in the middle of a frame, or if it reads nothing for that long while the server is waiting to write.
+- A device that has said HELLO may be silent for as long as it likes. It's dropped after 60 seconds of silence before that or in the middle of a frame.
+- A device is dropped, with no GOODBYE, if the server is waiting to write and TCP reports no reading for 10 minutes. One that reads steadily at 9600 baud or more is never dropped for that.

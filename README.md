@@ -57,6 +57,6 @@ A panic would end the connection that met it, and leave the construction whole.
 - That a point lands on its own pixel, and that strokes follow the true curves to within a pixel.
 - The bytes of each frame, against a calculator that's written from PROTOCOL.md.
 - Who is sent what, and when. Generated lessons with every kind of request are compared with a model, which shows that each edit wakes the devices that wait.
-- That a device that reads nothing, or sends a burst, holds nobody else up, and the 60-second limits. These run on a simulated network and clock.
+- That a device that reads nothing, or sends a burst, holds nobody else up, and the time limits. These run on a simulated network and clock. slow/serial_link.stet reads the largest figure from the real build at 9600 baud.
 - Devices that edit at once, a full server, and shutdown.
 - The largest load, which is 1000 objects, mostly moving circles, on 40 screens of 1024 by 1024. There an edit takes about 0.1 ms, and a device's figure about 3 ms.

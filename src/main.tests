@@ -297,11 +297,11 @@ fn Pupil.flood_a_classmate(edit self, name: Str) -> Pupil {
   classmate
 }
 
-test "a device that reads nothing for 55 seconds delays nobody, and catches up" with scenarios {
+test "a device that reads nothing for 595 seconds delays nobody, and catches up" with scenarios {
   with_server(() => {
     var ann = Pupil("ann"), deaf = ann.flood_a_classmate("deaf")
     for x in 1..=5 {
-      wait(11s)
+      wait(119s)
       ann.send([calculator.move(2, x, -5), calculator.next()])
       expect ann.device.pixel_of(2) == (x, 5)
     }
@@ -327,10 +327,10 @@ test "a device that reads at 9600 baud or more is never cut off" with scenarios 
   })
 }
 
-test "a device that reads nothing is dropped after 60 seconds" with scenarios {
+test "a device that reads nothing is dropped after 10 minutes" with scenarios {
   with_server(() => {
     var ann = Pupil("ann"), deaf = ann.flood_a_classmate("deaf")
-    wait(61s)
+    wait(601s)
     rest = write_bytes("deaf", [], 1s)
     deaf.device.receive(rest.bytes())
     expect rest.is_closed() and deaf.device.figures_received == 1

@@ -9,6 +9,8 @@ import ./request { Malformed, Request }
 
 pub const options: listener.Options = listener.Options {
   shutdown_timeout: 4s,
+  // TCP reports a device's reading in steps of up to 360 KB, which take 6.4 minutes at 9600 baud.
+  write_timeout: 10m,
   files_per_connection: 0,
   memory_per_connection: 2 << 20,  // for the largest figure, on the largest screen
   limits: tasks.Limits { cpu: :per_slice(10s), memory: 16 << 20 },
