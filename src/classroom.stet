@@ -24,7 +24,9 @@ fn board_for(take construction: Construction) -> Board {
 
 fn Board.apply(edit self, change: Edit) -> Receipt fails Refusal {
   claim succeeds == (old @construction).allows(change)
+  claim if fails refusal { (old @construction).has_fault(change, refusal) }
   claim if fails { identical(self, old self) } else { result.revision == @figure.revision }
+  claim if succeeds { @construction.follows(old @construction, change, result.id) }
 
   id = @construction.apply(change)
   @figure = Frozen.of(solve(@construction))

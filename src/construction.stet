@@ -56,28 +56,7 @@ pub fn Construction.apply(edit self, change: Edit) -> Id fails Refusal {
   // A valid edit is never refused, whatever it does to the figure, and no other is done.
   claim succeeds == (old self).allows(change)
   claim if fails refusal { (old self).has_fault(change, refusal) }
-  claim if fails { identical(self, old self) } else { @revision == old @revision + 1 }
-  claim if succeeds {
-    match change {
-      :add(definition) => result > old @last_id and @definitions.get(result) == definition
-      :move(id, to) => result == id and @definitions.get(id) == :free_point(to)
-      :redefine(id, definition) => result == id and @definitions.get(id) == definition
-      :remove(id) => result == id and not @definitions.has(id)
-    }
-  }
-
-  claim if succeeds {
-    every other: Id {
-      other == result or @definitions.get(other) == (old @definitions).get(other)
-    }
-  }
-
-  // Ids count up by one, so none is used again, and they don't run out early.
-  claim if succeeds and change is :add(_) {
-    result == old @last_id + 1 and @last_id == result
-  } else {
-    @last_id == old @last_id
-  }
+  claim if fails { identical(self, old self) } else { @follows(old self, change, result) }
 
   id = match change {
     :add(definition) => @add(definition)
@@ -149,6 +128,22 @@ pub spec fn Construction.allows(self, change: Edit) -> Bool {
   }
 }
 
+// Says that this is the revision after `before`, and differs just by `change` to the object `id`.
+pub spec fn Construction.follows(self, before: Construction, change: Edit, id: Id) -> Bool {
+  is_done = match change {
+    :add(definition) => id == before.last_id + 1 and @definitions.get(id) == definition
+    :move(moved, to) => id == moved and @definitions.get(id) == :free_point(to)
+    :redefine(redefined, definition) => id == redefined and @definitions.get(id) == definition
+    :remove(removed) => id == removed and not @definitions.has(id)
+  }
+
+  // Ids count up by one, so none is used again, and they don't run out early.
+  last_id = if change is :add(_) { id } else { before.last_id }
+  is_done and @revision == before.revision + 1 and @last_id == last_id and every other: Id {
+    other == id or @definitions.get(other) == before.definitions.get(other)
+  }
+}
+
 spec fn Construction.has_room(self) -> Bool { @definitions.size < 1000 and @last_id < 0xffff_ffff }
 
 spec fn Construction.has_point(self, id: Id) -> Bool {
@@ -184,7 +179,7 @@ spec fn Construction.has_children(self, id: Id) -> Bool {
 }
 
 // An edit may have several faults, and any of them will do as the reason for refusing it.
-spec fn Construction.has_fault(self, change: Edit, fault: Refusal) -> Bool {
+pub spec fn Construction.has_fault(self, change: Edit, fault: Refusal) -> Bool {
   match (fault, change) {
     (:full, :add(_)) => not @has_room()
     (:no_such_object, :add(definition)) => @lacks_parent(definition)
