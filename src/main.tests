@@ -1,6 +1,6 @@
 // These tests run the real main on a simulated network and clock.
 import tasks
-import server/scenarios { checkpoint, close, send_sigterm, wait, write_bytes }
+import server/scenarios { checkpoint, close, run_command, send_sigterm, wait, write_bytes }
 import /test/support/calculator { Calculator }
 import ./helpers { frame, hex }
 
@@ -419,6 +419,22 @@ test "a shutdown says goodbye to a connection that hasn't said hello" with scena
     expect checkpoint().at - since.at < 1000
     expect send("ann", []) == frame("80 04")
   })
+}
+
+test "a shutdown says goodbye to a device that's partway through a frame" with scenarios {
+  start = each(frame(hello)[..5], frame(hello) + frame(add_point)[..5])
+  with_server(() => {
+    _ = send("ann", start)
+    since = checkpoint()
+    send_sigterm()
+    expect since.exit_codes() == [0] and checkpoint().at - since.at <= 4000
+    expect send("ann", []) == frame("80 04")
+  })
+}
+
+test "the exit code tells a port that's in use from a bad option" with scenarios {
+  (arguments, code) = each(("--listen 127.0.0.1:8090", 1), ("--listen nowhere", 2), ("", 2))
+  with_server(() => { expect run_command(arguments).exit_code == code })
 }
 
 type Errand = drag | refused_edit | look
