@@ -160,7 +160,7 @@ test "where curves meet just once, every branch is that crossing" {
   expect solve(construction).has_point(7, 0, 0)
 }
 
-// The next two follow PROTOCOL.md, but twins do trade places in them. See NOTES.md's open
+// The next three follow PROTOCOL.md, but twins do trade places in them. See NOTES.md's open
 // questions.
 test "a line turns around when one of its points goes off to infinity and comes back" {
   var construction = helpers.construction_of([
@@ -185,6 +185,18 @@ test "the farther crossing changes when a point that isn't on the curves passes 
   _ = construction.apply(:redefine(8, :crossing(5, 6, :away_from(1))))
   expect construction.drag(1, -1, 0).has_point(8, 400, 0)
   expect construction.drag(1, 1, 0).has_point(8, -400, 0)
+}
+
+test "a line through a point of a circle hands that point to the twin as it passes the tangent" {
+  var construction = line_and_circle(true)
+  _ = construction.drag(1, 0, -200)
+  expect construction.drag(2, 800, -190).has_point(7, 0, -200)
+  expect construction.drag(2, 800, -210).has_point(8, 0, -200)
+
+  _ = construction.apply(:redefine(8, :crossing(5, 6, :away_from(1))))
+  for y in [-190, -210] {
+    expect not construction.drag(2, 800, y).has_point(8, 0, -200)
+  }
 }
 
 type Pair = line_and_circle | circle_and_line | two_circles
@@ -319,7 +331,7 @@ fn has_a_tangent(corners: [Definition]) -> Bool {
     ]
   )
 
-  figure.at(10) == figure.at(11)
+  figure.undefined() == [] and figure.at(10) == figure.at(11)
 }
 
 fn has_parallels(corners: [Definition]) -> Bool {
@@ -359,4 +371,11 @@ test "that holds in thin triangles too" {
   )
   corners = triangle(n, each(0, 3, 6)) else panic("these aren't in a line")
   expect has_a_tangent(corners) and has_parallels(corners)
+}
+
+// The third corner is 0.00008 units from the opposite side, so the circles that reflect it overlap
+// by less than the slack, and count as touching. See NOTES.md's open questions.
+test "it doesn't hold in a triangle that's thin enough for the slack to flatten" {
+  corners = [free(0, 0), free(10_946, 6765), free(6765, 4181)]
+  expect not has_a_tangent(corners) and not has_parallels(corners)
 }

@@ -3,6 +3,7 @@ import ./real { Real }
 
 // The distance that counts as nothing. It's far more than rounding does, so that a tangent or a
 // parallel that was constructed stays one while it's dragged, and far less than anyone can see.
+// NOTES.md has a figure for which it's too wide.
 const slack = 1e-12
 
 // The same for the angle between two lines, in radians.
