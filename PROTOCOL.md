@@ -73,7 +73,7 @@ The empty construction is revision 0, and each edit that's done makes the next. 
 | 6 | Another object is built on the one to remove |
 
 ### Figures
-A FIGURE is the difference between the one before it, or an empty screen, and the latest revision. Apply all of it, draw the screen, and then send NEXT. The server sends no other FIGURE until then, so a slow device skips the revisions in between. Sending NEXT twice is the same as sending it once. A FIGURE is sent for a new revision or view even if nothing on the screen differs.
+A FIGURE is the difference between the one before it, or an empty screen, and the latest revision. Apply all of it, draw the screen, and then send NEXT. The server sends no other FIGURE until then, so a slow device skips the revisions in between. A NEXT that arrives while another is still unanswered adds nothing, but one that arrives after the answer was sent asks again, even if the device has yet to read it. A FIGURE is sent for a new revision or view even if nothing on the screen differs.
 
 An *item* adds or replaces one object. It's the object's id, its kind's byte, and a `u8` count of strokes. The count is 0 if the object is off the screen, and `ff`, with no strokes, if it's undefined.
 

@@ -42,6 +42,7 @@ It prints `(0, 20, 95, 20)`, the pixels where the line meets the screen's edges.
 - An update takes a device from the picture that it had to the picture of one revision. It repeats nothing that the device has, and removes only what has gone. There's an update just when the device has asked for one and is behind.
 - Every pixel in an update that a connection writes is on the screen from that device's HELLO. That rests on a final clamp, so it doesn't say that the pixel is the right one.
 - Every such update's counts and length fit a FIGURE's fields, so writing it never panics.
+- A connection begins an edit only if the server wasn't shutting down when it last looked.
 
 The proofs begin at a request that has been parsed, and end at an update that's about to become bytes. They don't say that a connection passes each edit on, or that it sends each update.
 
@@ -52,11 +53,12 @@ The proofs begin at a request that has been parsed, and end at an update that's 
 A panic would end the connection that met it, and leave the construction whole.
 
 ## What's only tested
-- The arithmetic: where curves cross, that constructed tangents and parallels survive rounding, and both sides of each tolerance and of the horizon.
+- The arithmetic: where curves cross, that constructed tangents and parallels survive rounding (NOTES.md has a triangle so thin that they don't), and both sides of each tolerance and of the horizon.
 - Which crossing is which. Two circles, and a line and a circle, are followed through generated drags. NOTES.md has the cases in which twins do trade places.
 - That a point lands on its own pixel, and that strokes follow the true curves to within a pixel.
 - The bytes of each frame, against a calculator that's written from PROTOCOL.md.
 - Who is sent what, and when. Generated lessons with every kind of request are compared with a model, which shows that each edit wakes the devices that wait.
 - That a device that reads nothing, or sends a burst, holds nobody else up, and the time limits. These run on a simulated network and clock. slow/serial_link.stet reads the largest figure from the real build at 9600 baud.
-- Devices that edit at once, a full server, and shutdown.
+- Devices that edit at once, a full server, and shutdown, including that each edit that's done is answered before the GOODBYE.
+- That each request is answered, however its bytes are split among packets.
 - The largest load, which is 1000 objects, mostly moving circles, on 40 screens of 1024 by 1024. There an edit takes about 0.1 ms, and a device's figure about 3 ms.
