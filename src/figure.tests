@@ -204,10 +204,11 @@ type Grid = Int where -4 <= it <= 4
 type Handle = u32 where 1 <= it <= 4
 type Drags = List<(Handle, Grid, Grid)> where 1 <= it.size <= 6
 
-// Returns whether the way from one point to another turned by more than a right angle.
-fn has_turned_back(before: Figure, after: Figure, from: Id, to: Id) -> Bool {
+// This is positive if the way from one point to another turned by less than a right angle, and
+// negative if by more. For free points it's exact.
+fn alignment(before: Figure, after: Figure, from: Id, to: Id) -> F64 {
   (was, now) = (before.at(to).minus(before.at(from)), after.at(to).minus(after.at(from)))
-  was.x.times(now.x).plus(was.y.times(now.y)).to_float() < 0.0
+  was.x.times(now.x).plus(was.y.times(now.y)).to_float()
 }
 
 // This doesn't say which crossing is the first. It only looks for a swap, which would reverse the
@@ -238,12 +239,25 @@ test "no drag makes twins trade places, unless it turns the figure inside out" (
         (from_x * (steps - step) + x * step) * step_size,
         (from_y * (steps - step) + y * step) * step_size,
       )
-      if last.undefined() + next.undefined() == [] and not has_turned_back(last, next, 1, 2) {
-        expect not has_turned_back(last, next, 7, 8)
+      if last.undefined() + next.undefined() == [] and alignment(last, next, 1, 2) > 0.0 {
+        expect alignment(last, next, 7, 8) >= 0.0
       }
 
       last = next
     }
+  }
+}
+
+// The test above can't judge such a step, since the chord turns by a right angle, swapped or not.
+test "twins keep their sides when one step turns a line by exactly a right angle" {
+  var construction = line_and_circle(each(true, false))
+  for (id, x, y) in [(2, 6000, 4000), (3, 2000, 2000), (4, 2000, -4000)] {
+    _ = construction.drag(Id(id), x, y)
+  }
+
+  for figure in [construction.drag(1, 6200, 4600), construction.drag(1, 6300, 3900)] {
+    expect distance(figure.at(7), figure.at(1)) < distance(figure.at(7), figure.at(2))
+    expect distance(figure.at(8), figure.at(2)) < distance(figure.at(8), figure.at(1))
   }
 }
 
