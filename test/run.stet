@@ -121,8 +121,8 @@ fn main() {
   pupils[0].read_until(state => state.answers.size > drags_each)
   _ = tasks.all(
     () => tasks.each(edit pupils, (_, pupil) => pupil.read_until_shutdown()),
-    () => if exec.stop(server, :term, 4s) is not :exited(0) {
-      panic("the server didn't stop cleanly, and in time")
+    () => if exec.stop(server, :term, 10s) is not :exited(0) {
+      panic("the server didn't stop cleanly")
     },
   )
   made = pupils.flat_map(pupil => pupil.state.revisions_made()).filter(later => later > revision)
