@@ -160,8 +160,8 @@ test "where curves meet just once, every branch is that crossing" {
   expect solve(construction).has_point(7, 0, 0)
 }
 
-// The next three follow PROTOCOL.md, but twins do trade places in them. See NOTES.md's open
-// questions.
+// The next three follow PROTOCOL.md, but twins do trade places in them. They're among the
+// exceptions to rule 3 in NOTES.md.
 test "a line turns around when one of its points goes off to infinity and comes back" {
   var construction = helpers.construction_of([
     free(0, 0),
@@ -388,7 +388,7 @@ test "that holds in thin triangles too" {
 }
 
 // The third corner is 0.00008 units from the opposite side, so the circles that reflect it overlap
-// by less than the slack, and count as touching. See NOTES.md's open questions.
+// by less than the slack, and count as touching. NOTES.md accepts that.
 test "it doesn't hold in a triangle that's thin enough for the slack to flatten" {
   corners = [free(0, 0), free(10_946, 6765), free(6765, 4181)]
   expect not has_a_tangent(corners) and not has_parallels(corners)
