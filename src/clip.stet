@@ -1,6 +1,6 @@
 // Turns a shape into strokes of whole pixels, and leaves out what's off the screen.
 import ./figure { Shape }
-import ./geometry { Circle, Line, Point }
+import ./geometry { Circle, Coverage, Line, Point }
 import ./screen { Pixel, Screen, Side, Stroke, View }
 
 // How far the screen reaches past the centers of its outer pixels. It's just under half a pixel, so
@@ -26,32 +26,60 @@ pub fn draw(shape: Shape, screen: Screen, view: View) -> List<Stroke> {
 
   match shape {
     :point(point) => draw_point(locate(point, view), screen)
-    :curve(:line(line)) => draw_line(line, screen, view)
+    :curve(:straight(line, coverage)) => draw_straight(line, coverage, screen, view)
     :curve(:circle(circle)) => draw_circle(circle, screen, view)
   }
 }
 
 fn draw_point(spot: Spot, screen: Screen) -> List<Stroke> {
-  is_visible = extent(screen.width).has(spot.x) and extent(screen.height).has(spot.y)
-  if is_visible { [[nearest_pixel(spot, screen)]] } else { [] }
+  if pixel_at(spot, screen) is some(pixel) { [[pixel]] } else { [] }
 }
 
-fn draw_line(line: Line, screen: Screen, view: View) -> List<Stroke> {
+// Returns none if the spot is off the screen.
+fn pixel_at(spot: Spot, screen: Screen) -> Pixel? {
+  is_visible = extent(screen.width).has(spot.x) and extent(screen.height).has(spot.y)
+  if is_visible { nearest_pixel(spot, screen) } else { none }
+}
+
+fn draw_straight(line: Line, coverage: Coverage, screen: Screen, view: View) -> List<Stroke> {
   // Floats are accurate enough from here on, since this is near the screen if any of the line is.
   start = locate(line.point_nearest(corner(view)), view)
   step = Spot { x: line.direction.x.to_float(), y: -line.direction.y.to_float() }
   across = steps_within(extent(screen.width), start.x, step.x)
-  visible = across.overlap(steps_within(extent(screen.height), start.y, step.y))
-  if visible.is_empty() { return [] }
+  var visible = across.overlap(steps_within(extent(screen.height), start.y, step.y))
 
-  [
-    [visible.low, visible.high].map(
-      steps => nearest_pixel(
-        Spot { x: start.x + steps * step.x, y: start.y + steps * step.y },
-        screen,
-      )
-    ),
-  ]
+  // An end is rounded just as its point is. Stepping along to it could give the next pixel.
+  var first: Pixel? = none, last: Pixel? = none
+  if coverage is :segment(_) | :ray {
+    spot = locate(line.origin, view)
+    visible.low = max(visible.low, start.steps_to(spot, step))
+    first = pixel_at(spot, screen)
+  }
+
+  if coverage is :segment(end) {
+    spot = locate(end, view)
+    visible.high = min(visible.high, start.steps_to(spot, step))
+    last = pixel_at(spot, screen)
+  }
+
+  if visible.is_empty() {
+    // Rounding can leave nothing of a curve whose end is on the very edge, but that end shows.
+    end = first else last else return []
+    return [[end, last else end]]
+  }
+
+  from = first else nearest_pixel(start.after(visible.low, step), screen)
+  to = last else nearest_pixel(start.after(visible.high, step), screen)
+  [[from, to]]
+}
+
+fn Spot.after(self, steps: F64, step: Spot) -> Spot {
+  Spot { x: @x + steps * step.x, y: @y + steps * step.y }
+}
+
+// The step has length 1.
+fn Spot.steps_to(self, other: Spot, step: Spot) -> F64 {
+  (other.x - @x) * step.x + (other.y - @y) * step.y
 }
 
 // A circle can't be sent as a center and a radius, since its center may be off the screen.

@@ -8,9 +8,13 @@ const centered = View { corner: Position { x: -480, y: 320 }, units_per_pixel: 1
 
 fn at(x: Int, y: Int) -> Point { Point(F64(x), F64(y)) }
 
-fn ruled(from: Point, to: Point) -> Shape {
-  :curve(:line(geometry.line(from, to) else panic("no line")))
+fn ruled(from: Point, to: Point, coverage: Coverage = :endless) -> Shape {
+  :curve(:straight(geometry.line(from, to) else panic("no line"), coverage))
 }
+
+fn segment(from: Point, to: Point) -> Shape { ruled(from, to, :segment(to)) }
+
+fn ray(from: Point, to: Point) -> Shape { ruled(from, to, :ray) }
 
 fn through(center: Point, point: Point) -> Shape {
   :curve(:circle(geometry.circle(center, center, point) else panic("no circle")))
@@ -45,6 +49,41 @@ test "a line that misses the screen isn't drawn" {
 test "a line is accurate when its points are close together and far away" {
   expect drawn(ruled(at(999_999_999_999, 999_999_999_999), at(10.pow(12), 10.pow(12))))
     == "17,63 80,0"
+}
+
+test "a segment runs from its first point to its second, and is cut at the edges" {
+  expect drawn(segment(at(-100, 50), at(200, -50))) == "38,27 68,37"
+  expect drawn(segment(at(200, -50), at(-100, 50))) == "68,37 38,27"
+  expect drawn(segment(at(0, 0), at(0, 900))) == "48,32 48,0"
+  expect drawn(segment(at(900, 0), at(0, 0))) == "95,32 48,32"
+  expect drawn(segment(at(-900, -900), at(900, 900))) == "17,63 80,0"
+  expect drawn(segment(at(0, 0), at(1, 1))) == "48,32 48,32"
+}
+
+test "a ray runs from its first point to the edge, wherever its second is" {
+  expect drawn(ray(at(0, 0), at(each(1, 100, 9000), 0))) == "48,32 95,32"
+  expect drawn(ray(at(-9000, 0), at(-8999, 0))) == "0,32 95,32"
+}
+
+test "a segment or a ray may miss the screen when its line doesn't" {
+  expect drawn(segment(at(480, 0), at(900, 0))) == ""
+  expect drawn(segment(at(900, 0), at(480, 0))) == ""
+  expect drawn(ray(at(480, 0), at(900, 0))) == ""
+}
+
+test "a segment is accurate when its ends are far away" {
+  far = 10.pow(12)
+  expect drawn(segment(at(far, far), at(0, 0))) == "80,0 48,32"
+  expect drawn(segment(at(-far, -far), at(far, far))) == "17,63 80,0"
+  expect drawn(ray(at(-far, -far), at(1 - far, 1 - far))) == "17,63 80,0"
+}
+
+test "an end that's on the screen's very edge shows, when all the rest is outside" {
+  view = View { corner: Position { x: 0, y: 0 }, units_per_pixel: 100 }
+  (end, outside) = (at(-49, each(49, -700)), at(each(-60..-49), each(49..55)))
+  shape = each(segment(end, outside), segment(outside, end), ray(end, outside))
+  pixel = draw(:point(end), calculator, view)[0][0]
+  expect draw(shape, calculator, view) == [[pixel, pixel]]
 }
 
 test "a circle is a stroke for each quarter that shows" {
@@ -128,6 +167,43 @@ test "a line's stroke follows the line" (
 }
 
 type Magnitude = Int where 0 <= it <= 9
+type Nearer = Int where -20 <= it <= 100
+
+// Small scales put many ends halfway between two pixels, where rounding could go either way.
+test "a segment's or a ray's stroke follows it, and ends on its points' pixels" (
+  n: [Nearer; 4],
+  is_ray: Bool,
+  width: SmallSide,
+  height: SmallSide,
+  corner: Position,
+  zoom: Zoom,
+) {
+  if n[0] == n[2] and n[1] == n[3] { return }
+  (from, to) = (at(corner.x + n[0], corner.y - n[1]), at(corner.x + n[2], corner.y - n[3]))
+  screen = Screen { width, height }
+  view = View { corner, units_per_pixel: zoom }
+  strokes = draw(if is_ray { ray(from, to) } else { segment(from, to) }, screen, view)
+  expect strokes.size <= 1 and strokes.all(stroke => stroke.size == 2)
+  if draw(:point(from), screen, view) is [dot] { expect strokes[0][0] == dot[0] }
+  if not is_ray and draw(:point(to), screen, view) is [dot] { expect strokes[0][1] == dot[0] }
+
+  (run, rise) = (n[2] - n[0], n[3] - n[1])
+  for stroke in strokes {
+    expect (Int(stroke[1].x) - stroke[0].x) * run >= 0
+    expect (Int(stroke[1].y) - stroke[0].y) * rise >= 0
+  }
+
+  // A ray is as good as a segment that's a thousand times as long.
+  length = if is_ray { 1000 } else { 1 }
+  a = Spot { x: F64(n[0]), y: F64(n[1]) }
+  b = Spot { x: F64(n[0] + run * length), y: F64(n[1] + rise * length) }
+  scale = F64(zoom)
+  expect_faithful(
+    strokes,
+    screen,
+    spot => gap_to_segment(Spot { x: spot.x * scale, y: spot.y * scale }, a, b) / scale,
+  )
+}
 
 // The circle passes through a point that's near the screen, and its center may be very far away.
 test "a circle's strokes follow the circle" (

@@ -1,7 +1,7 @@
 // Works out where every object of a construction is.
 import ./construction { Construction, max_objects }
 import ./definition { Branch, Definition, Id, Kind, Role }
-import ./geometry { Curve, Point }
+import ./geometry { Curve, Line, Point }
 
 // A crossing beyond this has vanished. Lines that are all but parallel, built on one another, could
 // otherwise reach numbers too large to draw accurately, or infinity.
@@ -159,8 +159,7 @@ fn place(definition: Definition, objects: Map<Id, Object>) -> Shape? {
     :free_point(position) => :point(Point(F64(position.x), F64(position.y)))
     :midpoint(a, b) => :point(geometry.midpoint(try point(objects, a), try point(objects, b)))
     :crossing(a, b, branch) => :point(try place_crossing(a, b, branch, objects))
-    :line(from, to) =>
-      :curve(:line(try geometry.line(try point(objects, from), try point(objects, to))))
+    :line(from, to) => :curve(:straight(try line_through(from, to, objects), :endless))
     :circle(center, from, to) => {
       (start, end) = (try point(objects, from), try point(objects, to))
       :curve(:circle(try geometry.circle(try point(objects, center), start, end)))
@@ -181,6 +180,14 @@ fn place_crossing(a: Id, b: Id, branch: Branch, objects: Map<Id, Object>) -> Poi
   }
 
   if chosen.largest_coordinate() <= horizon { chosen } else { none }
+}
+
+fn line_through(from: Id, to: Id, objects: Map<Id, Object>) -> Line? {
+  proved require offers(objects, from, :point) and offers(objects, to, :point)
+
+  claim never panics
+
+  geometry.line(try point(objects, from), try point(objects, to))
 }
 
 fn point(objects: Map<Id, Object>, id: Id) -> Point? {

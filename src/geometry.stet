@@ -15,7 +15,10 @@ pub data Point { x: Real, y: Real }
 pub type Line { pub readonly origin: Point, pub readonly direction: Point }
 pub type Circle { pub readonly center: Point, pub readonly radius: Real }
 
-pub type Curve = line(Line) | circle(Circle)
+// How much of a line a curve covers. A segment and a ray begin at the line's origin.
+pub type Coverage = endless | segment(end: Point) | ray
+
+pub type Curve = straight(Line, Coverage) | circle(Circle)
 
 // The two places where curves meet. They're the same place if the curves touch, or are both lines.
 pub data Crossings { first: Point, second: Point }
@@ -69,14 +72,15 @@ pub fn Line.point_nearest(self, point: Point) -> Point {
   @point_at(point.minus(@origin).dot(@direction))
 }
 
-// Returns none if the curves miss each other, or are the same curve.
+// Returns none if the curves miss each other, or are the same curve. A segment or a ray counts as
+// its whole line.
 //
 // A crossing is known by its side, which only changes when a curve does something degenerate. So
 // crossings follow a drag smoothly, however large its steps, and need no memory to come back.
 pub fn crossings(a: Curve, b: Curve) -> Crossings? {
   match (a, b) {
-    (:line(one), :line(other)) => cross_lines(one, other)
-    (:line(straight), :circle(round)) | (:circle(round), :line(straight)) =>
+    (:straight(one, _), :straight(other, _)) => cross_lines(one, other)
+    (:straight(straight, _), :circle(round)) | (:circle(round), :straight(straight, _)) =>
       cross_line_and_circle(straight, round)
     (:circle(one), :circle(other)) => cross_circles(one, other)
   }

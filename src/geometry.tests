@@ -1,6 +1,8 @@
 fn at(x: Int, y: Int) -> Point { Point(F64(x), F64(y)) }
 
-fn ruled(from: Point, to: Point) -> Curve { :line(line(from, to) else panic("no line")) }
+fn ruled(from: Point, to: Point) -> Curve {
+  :straight(line(from, to) else panic("no line"), :endless)
+}
 
 fn around(center: Point, radius: Int) -> Curve {
   :circle(circle(center, at(0, 0), at(radius, 0)) else panic("no circle"))
@@ -148,7 +150,7 @@ test "a line and a circle agree with whole numbers" (
   on: Setting,
 ) {
   straight = line(on.at(x, y), on.at(x + run, y + rise)) else return
-  found = crossings(:line(straight), around(on.at(0, 0), r * on.zoom))
+  found = crossings(:straight(straight, :endless), around(on.at(0, 0), r * on.zoom))
   spare = r * r * (run * run + rise * rise) - (x * rise - y * run).pow(2)
   expect (found is not none) == (spare >= 0)
 
@@ -165,7 +167,7 @@ test "a line and a circle agree with whole numbers" (
 test "two lines agree with whole numbers" (n: [Small; 6], on: Setting) {
   a = line(on.at(0, 0), on.at(n[0], n[1])) else return
   b = line(on.at(n[2], n[3]), on.at(n[2] + n[4], n[3] + n[5])) else return
-  found = crossings(:line(a), :line(b))
+  found = crossings(:straight(a, :endless), :straight(b, :endless))
   expect (found is none) == (n[0] * n[5] == n[1] * n[4])
 
   Crossings { first, second } = found else return
