@@ -29,6 +29,8 @@ A device may send many requests without waiting. DONE, REFUSED and VIEW SET come
 | `03` | Crossing | point | ids of two curves, branch |
 | `04` | Line | curve | ids of two points that it passes through. It has no ends |
 | `05` | Circle | curve | ids of three points: the center, and two that are a radius apart |
+| `06` | Segment | curve | ids of the two points that it runs between |
+| `07` | Ray | curve | ids of the point that it starts from, and one that it passes through |
 
 For the circle around A through B, send A, A, B. A *branch* is `01` for the first crossing, `02` for the second, or `03` and the id of a point, for the one that's farther from that point.
 
@@ -43,7 +45,9 @@ A definition may only name objects that are earlier than the one it defines, whi
 
 Branch `03` is for curves that share a known point, as when P is reflected by two circles through it. It stays on the other crossing even when P changes sides. If both are equally far, it's the first.
 
-An object is *undefined* while it's a crossing of curves that don't meet or that are the same curve, a line through coinciding points, a circle with no radius, or built on anything undefined. It keeps its id and definition, and returns as soon as it can.
+A crossing with a segment or a ray is worked out as for its whole line, with the same branches. It's then undefined if that place is more than 10^-12 units past an end of either curve, and its twin never stands in for it. Two that lie along one line have no crossing, even at a shared end.
+
+An object is *undefined* while it's a crossing of curves that don't meet or that are the same curve, a line, segment or ray through coinciding points, a circle with no radius, or built on anything undefined. It keeps its id and definition, and returns as soon as it can.
 
 ## What the server sends
 | Byte | Frame | Fields |
@@ -78,3 +82,5 @@ A FIGURE is the difference between the one before it, or an empty screen, and th
 An *item* adds or replaces one object. It's the object's id, its kind's byte, and a `u8` count of strokes. The count is 0 if the object is off the screen, and `ff`, with no strokes, if it's undefined.
 
 A *stroke* is a `u8` count of pixels, each `x: u16, y: u16` from the top left, to be joined with straight lines. Always, x < width and y < height. A point is one stroke of one pixel, a line is one of two, and a circle has a stroke for each quarter that shows.
+
+A segment or a ray is one stroke of two pixels, which may be equal. It heads from its first point toward its second, and is cut at the screen's edges. An end that's on the screen has the same pixel as its point.

@@ -151,13 +151,13 @@ spec fn Construction.has_point(self, id: Id) -> Bool {
 }
 
 spec fn Construction.has_curve(self, id: Id) -> Bool {
-  @definitions.get(id) is some(:line(_, _) | :circle(_, _, _))
+  @definitions.get(id) is some(:line(_, _) | :circle(_, _, _) | :segment(_, _) | :ray(_, _))
 }
 
 spec fn Construction.can_build(self, definition: Definition) -> Bool {
   match definition {
     :free_point(_) => true
-    :midpoint(a, b) | :line(a, b) => @has_point(a) and @has_point(b)
+    :midpoint(a, b) | :line(a, b) | :segment(a, b) | :ray(a, b) => @has_point(a) and @has_point(b)
     :crossing(a, b, :first | :second) => @has_curve(a) and @has_curve(b)
     :crossing(a, b, :away_from(other)) => @has_curve(a) and @has_curve(b) and @has_point(other)
     :circle(center, from, to) => @has_point(center) and @has_point(from) and @has_point(to)
@@ -165,7 +165,11 @@ spec fn Construction.can_build(self, definition: Definition) -> Bool {
 }
 
 spec fn Construction.keeps_role(self, id: Id, definition: Definition) -> Bool {
-  if definition is :line(_, _) | :circle(_, _, _) { @has_curve(id) } else { @has_point(id) }
+  if definition is :line(_, _) | :circle(_, _, _) | :segment(_, _) | :ray(_, _) {
+    @has_curve(id)
+  } else {
+    @has_point(id)
+  }
 }
 
 spec fn names_only_earlier(definition: Definition, id: Id) -> Bool {
@@ -203,7 +207,7 @@ spec fn Construction.lacks_parent(self, definition: Definition) -> Bool {
 spec fn Construction.misuses_parent(self, definition: Definition) -> Bool {
   match definition {
     :free_point(_) => false
-    :midpoint(a, b) | :line(a, b) => @has_curve(a) or @has_curve(b)
+    :midpoint(a, b) | :line(a, b) | :segment(a, b) | :ray(a, b) => @has_curve(a) or @has_curve(b)
     :crossing(a, b, :first | :second) => @has_point(a) or @has_point(b)
     :crossing(a, b, :away_from(other)) => @has_point(a) or @has_point(b) or @has_curve(other)
     :circle(center, from, to) => @has_curve(center) or @has_curve(from) or @has_curve(to)

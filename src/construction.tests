@@ -39,10 +39,11 @@ test "a later object is refused even where it would make no cycle" {
 
 test "points and curves can't stand in for each other" {
   expect refusal_of(:add(each(:midpoint(1, 4), :line(5, 1), :circle(1, 2, 4)))) == :wrong_role
+  expect refusal_of(:add(each(:segment(1, 4), :ray(5, 1)))) == :wrong_role
   expect refusal_of(:add(:crossing(1, 4, :first))) == :wrong_role
   expect refusal_of(:add(:crossing(4, 5, :away_from(4)))) == :wrong_role
-  expect refusal_of(:redefine(7, :line(1, 2))) == :wrong_role
-  expect refusal_of(:redefine(4, :circle(1, 1, 2))) is none
+  expect refusal_of(:redefine(7, each(:line(1, 2), :segment(1, 2), :ray(1, 2)))) == :wrong_role
+  expect refusal_of(:redefine(4, each(:circle(1, 1, 2), :segment(1, 2), :ray(1, 2)))) is none
 }
 
 test "a free point can be tied to other objects, and then set free again" {

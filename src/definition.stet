@@ -14,6 +14,8 @@ pub type Definition =
   | crossing(a: Id, b: Id, branch: Branch)
   | line(from: Id, to: Id)
   | circle(center: Id, from: Id, to: Id)  // The compass is opened from one point to another.
+  | segment(from: Id, to: Id)
+  | ray(from: Id, through: Id)
 
 // What an object can be used for in another's definition.
 pub type Role = point | curve
@@ -24,6 +26,8 @@ pub table Kind | role: Role {
   crossing     | :point
   line         | :curve
   circle       | :curve
+  segment      | :curve
+  ray          | :curve
 }
 
 // An object that a definition is built on, and the role that it has to have.
@@ -36,6 +40,8 @@ pub fn Definition.kind(self) -> Kind {
     :crossing(_, _, _) => :crossing
     :line(_, _) => :line
     :circle(_, _, _) => :circle
+    :segment(_, _) => :segment
+    :ray(_, _) => :ray
   }
 }
 
@@ -44,7 +50,7 @@ pub fn Definition.role(self) -> Role { @kind().role }
 pub spec fn Definition.names(self, id: Id) -> Bool {
   match self {
     :free_point(_) => false
-    :midpoint(a, b) | :line(a, b) => id == a or id == b
+    :midpoint(a, b) | :line(a, b) | :segment(a, b) | :ray(a, b) => id == a or id == b
     :crossing(a, b, branch) => id == a or id == b or (branch is :away_from(other) and id == other)
     :circle(center, from, to) => id == center or id == from or id == to
   }
@@ -55,7 +61,7 @@ pub fn Definition.parents(self) -> List<Parent> {
 
   match self {
     :free_point(_) => []
-    :midpoint(a, b) | :line(a, b) => [point(a), point(b)]
+    :midpoint(a, b) | :line(a, b) | :segment(a, b) | :ray(a, b) => [point(a), point(b)]
     :crossing(a, b, :first | :second) => [curve(a), curve(b)]
     :crossing(a, b, :away_from(other)) => [curve(a), curve(b), point(other)]
     :circle(center, from, to) => [point(center), point(from), point(to)]

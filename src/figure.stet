@@ -91,7 +91,8 @@ spec fn is_defined(objects: Map<Id, Object>, id: Id) -> Bool {
 spec fn can_place(definition: Definition, objects: Map<Id, Object>) -> Bool {
   match definition {
     :free_point(_) => true
-    :midpoint(a, b) | :line(a, b) => offers(objects, a, :point) and offers(objects, b, :point)
+    :midpoint(a, b) | :line(a, b) | :segment(a, b) | :ray(a, b) =>
+      offers(objects, a, :point) and offers(objects, b, :point)
     :crossing(a, b, branch) => offers(objects, a, :curve)
       and offers(objects, b, :curve)
       and if branch is :away_from(other) { offers(objects, other, :point) }
@@ -134,7 +135,11 @@ pub proof fn objects_return(before: Construction, after: Construction, family: S
   definition = before.definitions.get(id) else return
   match definition {
     :free_point(_) => {}
-    :midpoint(a, b) | :line(a, b) | :crossing(a, b, :first | :second) => {
+    :midpoint(a, b)
+        | :line(a, b)
+        | :segment(a, b)
+        | :ray(a, b)
+        | :crossing(a, b, :first | :second) => {
       objects_return(before, after, family, a)
       objects_return(before, after, family, b)
     }
@@ -160,6 +165,9 @@ fn place(definition: Definition, objects: Map<Id, Object>) -> Shape? {
     :midpoint(a, b) => :point(geometry.midpoint(try point(objects, a), try point(objects, b)))
     :crossing(a, b, branch) => :point(try place_crossing(a, b, branch, objects))
     :line(from, to) => :curve(:straight(try line_through(from, to, objects), :endless))
+    :segment(from, to) =>
+      :curve(:straight(try line_through(from, to, objects), :segment(try point(objects, to))))
+    :ray(from, through) => :curve(:straight(try line_through(from, through, objects), :ray))
     :circle(center, from, to) => {
       (start, end) = (try point(objects, from), try point(objects, to))
       :curve(:circle(try geometry.circle(try point(objects, center), start, end)))
@@ -172,13 +180,16 @@ fn place_crossing(a: Id, b: Id, branch: Branch, objects: Map<Id, Object>) -> Poi
 
   claim never panics
 
-  both = try geometry.crossings(try curve(objects, a), try curve(objects, b))
+  (one, another) = (try curve(objects, a), try curve(objects, b))
+  both = try geometry.crossings(one, another)
   chosen = match branch {
     :first => both.first
     :second => both.second
     :away_from(other) => both.farther_from(try point(objects, other))
   }
 
+  // The branch is chosen before the ends are looked at, so that its twin can't stand in for it.
+  if one.stops_short_of(chosen) or another.stops_short_of(chosen) { return none }
   if chosen.largest_coordinate() <= horizon { chosen } else { none }
 }
 

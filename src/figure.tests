@@ -261,6 +261,83 @@ test "twins keep their sides when one step turns a line by exactly a right angle
   }
 }
 
+type Ruler = line | segment | ray
+
+fn Ruler.between(self, from: Id, to: Id) -> Definition {
+  match self {
+    :line => :line(from, to)
+    :segment => :segment(from, to)
+    :ray => :ray(from, to)
+  }
+}
+
+// Whether it covers the place that's `part / whole` of the way from its first point to its second.
+fn Ruler.covers(self, part: Int, whole: Int) -> Bool {
+  match self {
+    :line => true
+    :segment => 0 <= part * whole <= whole * whole
+    :ray => 0 <= part * whole
+  }
+}
+
+// On so small a grid, curves often meet right at an end, or lie along one line.
+test "segments and rays cross just where whole numbers say, and where their lines do" (
+  n: [Grid; 8],
+  rulers: [Ruler; 2],
+  zoom: Zoom,
+) {
+  corners = List.filled_by(4, i => free(n[2 * i] * 27.pow(zoom), n[2 * i + 1] * 27.pow(zoom)))
+  figure = figure_of(
+    corners + [
+      rulers[0].between(1, 2),
+      rulers[1].between(3, 4),
+      :crossing(5, 6, :first),
+      :line(1, 2),
+      :line(3, 4),
+      :crossing(8, 9, :first),
+    ]
+  )
+  (ax, ay, bx, by) = (n[2] - n[0], n[3] - n[1], n[6] - n[4], n[7] - n[5])
+  (x, y, whole) = (n[4] - n[0], n[5] - n[1], ax * by - ay * bx)
+  do_meet = whole != 0
+    and rulers[0].covers(x * by - y * bx, whole)
+    and rulers[1].covers(x * ay - y * ax, whole)
+  expect point(figure.objects, 7) == if do_meet { figure.at(10) } else { none }
+  for id in [Id(5), Id(6)] {
+    expect figure.undefined().has(id) == figure.undefined().has(id + 3)
+  }
+}
+
+test "a circle's crossing with a segment or a ray is its line's, and never the twin" (
+  n: [Grid; 8],
+  ruler: Ruler,
+  is_circle_first: Bool,
+) {
+  branch: Branch = each(:first, :second, :away_from(1), :away_from(4))
+  (a, b): (Id, Id) = if is_circle_first { (6, 5) } else { (5, 6) }
+  corners = List.filled_by(4, i => free(n[2 * i], n[2 * i + 1]))
+  figures = [ruler, Ruler.line].map(
+    kind => figure_of(corners + [kind.between(1, 2), :circle(3, 3, 4), :crossing(a, b, branch)])
+  )
+  (found, whole) = (point(figures[0].objects, 7), figures[1])
+  place = point(whole.objects, 7) else {
+    expect found is none
+    return
+  }
+
+  // On this grid, a crossing is either at an end or well away from it.
+  length = distance(whole.at(1), whole.at(2))
+  (from_first, from_second) = (distance(place, whole.at(1)), distance(place, whole.at(2)))
+  is_between = from_first + from_second < length + 1e-9
+  is_covered = match ruler {
+    :line => true
+    :segment => is_between
+    :ray => is_between or from_second < from_first
+  }
+
+  expect found == if is_covered { place } else { none }
+}
+
 test "a reflection follows its point through the mirror" {
   var construction = helpers.construction_of([
     free(0, 0),
@@ -371,6 +448,24 @@ fn has_parallels(corners: [Definition]) -> Bool {
 test "constructed tangents touch and parallels never cross" (n: [Coordinate; 6], zoom: Zoom) {
   corners = triangle(n, zoom) else return
   expect has_a_tangent(corners) and has_parallels(corners)
+}
+
+// Each of these crossings is right at an end, so rounding could easily lose it.
+test "sides meet at their corners, and a radius meets its circle" (n: [Coordinate; 6], zoom: Zoom) {
+  corners = triangle(n, zoom) else return
+  figure = figure_of(
+    corners + [
+      :segment(1, 2),
+      :segment(2, 3),
+      :ray(3, 1),
+      :circle(1, 1, 2),
+      :crossing(4, 5, :first),
+      :crossing(6, 5, :first),
+      :crossing(4, 6, :first),
+      :crossing(4, 7, :second),
+    ]
+  )
+  expect figure.undefined() == []
 }
 
 // Plain floats failed on the first three. The others are the thinnest that there are at this size.

@@ -72,6 +72,19 @@ pub fn Line.point_nearest(self, point: Point) -> Point {
   @point_at(point.minus(@origin).dot(@direction))
 }
 
+// Whether a point that's on a segment's or a ray's whole line is past one of its ends.
+pub fn Curve.stops_short_of(self, point: Point) -> Bool {
+  match self {
+    :straight(_, :endless) | :circle(_) => false
+    :straight(whole, :ray) => whole.is_ahead(whole.origin, point)
+    :straight(whole, :segment(end)) =>
+      whole.is_ahead(whole.origin, point) or whole.is_ahead(point, end)
+  }
+}
+
+// Whether `a` is farther along the line than `b`, by more than the slack.
+fn Line.is_ahead(self, a: Point, b: Point) -> Bool { a.minus(b).dot(@direction).to_float() > slack }
+
 // Returns none if the curves miss each other, or are the same curve. A segment or a ray counts as
 // its whole line.
 //

@@ -106,6 +106,17 @@ test "curves touch when they're within 10^-12 units" {
   expect crossing_count(round, other) == count and crossing_count(other, round) == count
 }
 
+test "a point is past an end when it's more than 10^-12 units beyond it" {
+  (gap, is_past) = each((within_slack, false), (beyond_slack, true))
+  (length, direction) = (each(1.0, 2e9), each(Point(1.0, 0.0), Point(-0.6, 0.8)))
+  end = direction.times(Real(length))
+  whole = line(at(0, 0), end) else panic("no line")
+  (before, after) = (direction.times(Real(-gap)), end.plus(direction.times(Real(gap))))
+  (segment, ray) = (Curve.straight(whole, :segment(end)), Curve.straight(whole, :ray))
+  expect segment.stops_short_of(before) == is_past and segment.stops_short_of(after) == is_past
+  expect ray.stops_short_of(before) == is_past and not ray.stops_short_of(after)
+}
+
 // On a small grid, whole numbers say exactly whether curves meet, and they often touch.
 type Small = Int where -6 <= it <= 6
 type Radius = Int where 1 <= it <= 8

@@ -29,6 +29,8 @@ fn add_frame(definition: Definition) -> List<u8> {
     :crossing(a, b, :away_from(other)) => calculator.add_far_crossing(a, b, other)
     :line(a, b) => calculator.add_line(a, b)
     :circle(center, a, b) => calculator.add_circle(center, a, b)
+    :segment(a, b) => calculator.add_segment(a, b)
+    :ray(a, b) => calculator.add_ray(a, b)
   }
 }
 

@@ -238,6 +238,22 @@ fn Pupil.new(name: Str, width: Int = 96, height: Int = 64) -> Pupil {
   pupil
 }
 
+// This one has the screen and the view of `hello`, so (x, y) is at the pixel (x + 48, 32 - y).
+fn Pupil.centered(name: Str) -> Pupil {
+  run_as_written()
+
+  var pupil = Pupil { name, device: Calculator { width: 96, height: 64 } }
+  pupil.send([frame(hello)])
+  pupil
+}
+
+// Sends the requests, and then gets the figure that they lead to.
+fn Pupil.draw(edit self, frames: [List<u8>]) { @send(frames + [calculator.next()]) }
+
+fn Pupil.strokes_of(self, id: Int) -> List<List<calculator.Pixel>>? {
+  (@device.items.get(id) else panic("no such object")).strokes
+}
+
 fn Pupil.send(edit self, frames: [List<u8>]) { @device.receive(send(@name, frames.join([]))) }
 
 test "a vanished crossing takes what's built on it off each screen, and returns" with scenarios {
@@ -268,6 +284,97 @@ test "a vanished crossing takes what's built on it off each screen, and returns"
 
     bob.send([calculator.move(2, 60, -30), calculator.next()])
     expect bob.device.items == before
+  })
+}
+
+test "segments and rays end at their points, or at the screen's edges" with scenarios {
+  with_server(() => {
+    var ann = Pupil.centered("ann")
+    ann.draw([
+      calculator.add_point(-10, 5),
+      calculator.add_point(20, 5),
+      calculator.add_segment(1, 2),
+      calculator.add_ray(1, 2),
+      calculator.add_ray(2, 1),
+    ])
+    expect ann.device.items.map((_, item) => item.kind) == [1, 1, 6, 7, 7]
+    expect ann.strokes_of(3) == [[(38, 27), (68, 27)]]
+    expect ann.strokes_of(4) == [[(38, 27), (95, 27)]]
+    expect ann.strokes_of(5) == [[(68, 27), (0, 27)]]
+
+    ann.draw([calculator.move(2, -10, 5)])
+    expect ann.device.undefined() == [3, 4, 5]
+
+    ann.draw([calculator.move(2, 500, 5), calculator.move(1, 100, 5)])
+    expect ann.strokes_of(3) == [] and ann.strokes_of(4) == []
+    expect ann.strokes_of(5) == [[(95, 27), (0, 27)]]
+  })
+}
+
+// Circle 3 has radius 25 around the origin, and segment 6 runs from point 4 to 5, level at y = 15.
+fn circle_and_segment(from_x: Int, to_x: Int) -> List<List<u8>> {
+  [
+    calculator.add_point(0, 0),
+    calculator.add_point(25, 0),
+    calculator.add_circle(1, 1, 2),
+    calculator.add_point(from_x, 15),
+    calculator.add_point(to_x, 15),
+    calculator.add_segment(4, 5),
+  ]
+}
+
+test "a crossing vanishes past a segment's end, and its twin stays" with scenarios {
+  with_server(() => {
+    var ann = Pupil.centered("ann")
+    ann.send(circle_and_segment(-30, 30))
+    ann.draw([
+      calculator.add_crossing(6, 3, 1),
+      calculator.add_crossing(6, 3, 2),
+      calculator.add_midpoint(7, 8),
+    ])
+    places: List<calculator.Pixel?> = [(28, 17), (68, 17), (48, 17)]
+    expect [7, 8, 9].map(id => ann.device.pixel_of(id)) == places
+
+    ann.draw([calculator.move(4, -20, 15)])
+    expect [7, 8, 9].map(id => ann.device.pixel_of(id)) == places
+
+    ann.draw([calculator.move(4, -19, 15)])
+    expect ann.device.undefined() == [7, 9] and ann.device.pixel_of(8) == (68, 17)
+
+    ann.draw([calculator.redefine(6, calculator.add_line(4, 5))])
+    expect [7, 8, 9].map(id => ann.device.pixel_of(id)) == places
+  })
+}
+
+test "the nearer crossing doesn't stand in for a farther one that's past an end" with scenarios {
+  with_server(() => {
+    var ann = Pupil.centered("ann")
+    ann.draw(circle_and_segment(-20, 0) + [calculator.add_far_crossing(6, 3, 4)])
+    expect ann.device.undefined() == [7]
+
+    ann.draw([calculator.redefine(6, calculator.add_ray(4, 5))])
+    expect ann.device.pixel_of(7) == (68, 17)
+
+    ann.draw([calculator.redefine(6, calculator.add_ray(5, 4))])
+    expect ann.device.undefined() == [7]
+  })
+}
+
+test "two segments cross at their corner, unless they lie along one line" with scenarios {
+  with_server(() => {
+    var ann = Pupil.centered("ann")
+    ann.draw([
+      calculator.add_point(0, 0),
+      calculator.add_point(30, 0),
+      calculator.add_point(10, 20),
+      calculator.add_segment(1, 2),
+      calculator.add_segment(2, 3),
+      calculator.add_crossing(4, 5, 1),
+    ])
+    expect ann.device.pixel_of(6) == (78, 32)
+
+    ann.draw([calculator.move(3, 40, 0)])
+    expect ann.device.undefined() == [6]
   })
 }
 

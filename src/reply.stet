@@ -28,6 +28,8 @@ table kind_code(kind: Kind) -> u8 {
   :crossing   => 3
   :line       => 4
   :circle     => 5
+  :segment    => 6
+  :ray        => 7
 }
 
 pub fn done(receipt: Receipt) -> List<u8> {

@@ -25,7 +25,13 @@ test "one figure can replace all 1000 objects, late in a construction's life" {
   expect device.revision == 1 << 50 and device.items.keys() == newer.keys().map(id => Int(id))
 }
 
-type Step = midpoint(u8, u8) | line(u8, u8) | circle(u8, u8, u8) | crossing(u8, u8, u8)
+type Step =
+  | midpoint(u8, u8)
+  | line(u8, u8)
+  | circle(u8, u8, u8)
+  | segment(u8, u8)
+  | ray(u8, u8)
+  | crossing(u8, u8, u8)
 
 // Picks among the objects that have the right role, so that no step is refused.
 fn build(corners: [Position; 4], steps: [Step]) -> Construction {
@@ -39,6 +45,8 @@ fn build(corners: [Position; 4], steps: [Step]) -> Construction {
       :midpoint(a, b) => :midpoint(pick(points, a), pick(points, b))
       :line(a, b) => :line(pick(points, a), pick(points, b))
       :circle(center, a, b) => :circle(pick(points, center), pick(points, a), pick(points, b))
+      :segment(a, b) => :segment(pick(points, a), pick(points, b))
+      :ray(a, b) => :ray(pick(points, a), pick(points, b))
       :crossing(a, b, c) => :crossing(pick(curves, a), pick(curves, b), :away_from(pick(points, c)))
     }
 

@@ -50,6 +50,8 @@ fn read_definition(edit body: Cursor) -> Definition {
     3 => :crossing(body.be32(), body.be32(), read_branch(edit body))
     4 => :line(body.be32(), body.be32())
     5 => :circle(body.be32(), body.be32(), body.be32())
+    6 => :segment(body.be32(), body.be32())
+    7 => :ray(body.be32(), body.be32())
     else => fail Malformed {}
   }
 }

@@ -15,6 +15,9 @@ expect parse("02 03 00000001 00000002 03 00000009") == :change(:add(:crossing(1,
 expect parse("02 03 00000001 00000002 04") fails Malformed {}
 expect parse("02 04 00000001 00000002") == :change(:add(:line(1, 2)))
 expect parse("02 05 00000001 00000002 00000003") == :change(:add(:circle(1, 2, 3)))
+expect parse("02 06 00000001 00000002") == :change(:add(:segment(1, 2)))
+expect parse("02 07 00000001 00000002") == :change(:add(:ray(1, 2)))
+expect parse("02 08 00000001 00000002") fails Malformed {}
 expect parse("03 00000009 00000007 fffffffe") == :change(:move(9, Position { x: 7, y: -2 }))
 expect parse("04 00000009 04 00000001 00000002") == :change(:redefine(9, :line(1, 2)))
 expect parse("05 00000009") == :change(:remove(9))

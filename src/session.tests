@@ -39,6 +39,8 @@ type Sketch =
   | far_crossing(Few, Few, Few)
   | line(Few, Few)
   | circle(Few, Few, Few)
+  | segment(Few, Few)
+  | ray(Few, Few)
 
 type Action =
   | add(Sketch)
@@ -61,6 +63,8 @@ fn Sketch.definition(self) -> Definition {
     :far_crossing(a, b, other) => :crossing(a, b, :away_from(other))
     :line(a, b) => :line(a, b)
     :circle(center, a, b) => :circle(center, a, b)
+    :segment(a, b) => :segment(a, b)
+    :ray(a, b) => :ray(a, b)
   }
 }
 

@@ -40,6 +40,10 @@ pub fn add_line(a: Int, b: Int) -> List<u8> { frame([0x02, 4], [a, b]) }
 
 pub fn add_circle(center: Int, a: Int, b: Int) -> List<u8> { frame([0x02, 5], [center, a, b]) }
 
+pub fn add_segment(a: Int, b: Int) -> List<u8> { frame([0x02, 6], [a, b]) }
+
+pub fn add_ray(a: Int, b: Int) -> List<u8> { frame([0x02, 7], [a, b]) }
+
 pub fn move(id: Int, x: Int, y: Int) -> List<u8> { frame([0x03], [id, x, y]) }
 
 // Defines the object as the frame `add` would define a new one.
