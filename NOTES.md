@@ -24,7 +24,7 @@ None. The owner has settled the earlier ones, and the answers are among the rule
 - Anyone may edit any object, so run the server only on the classroom's network.
 - The same free points always give the same figure, however they got there.
 - Points coincide, and curves touch, when they're within 10^-12 units. Lines are parallel when they're within 10^-18 radians.
-- That tolerance holds even in the thinnest figures. So in the triangle (0, 0), (10946, 6765), (6765, 4181), whose height is 0.00008 units, a constructed tangent vanishes and constructed parallels cross.
+- That tolerance holds even in the thinnest figures. So in the triangle (0, 0), (10946, 6765), (6765, 4181), whose height is 0.00008 units, a constructed tangent vanishes and constructed parallels cross. In one that's about a thousand times longer and thinner, rounding can put two segments' crossing just past their corner, where it's undefined.
 - A crossing with a coordinate beyond 10^12 units has vanished.
 - A device that has said HELLO may be silent for as long as it likes. It's dropped after 60 seconds of silence before that or in the middle of a frame.
 - A device is dropped, with no GOODBYE, if the server is waiting to write and TCP reports no reading for 10 minutes. The slowest link is 9600 baud, and a device that reads steadily at that speed or more is never dropped for that.

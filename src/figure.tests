@@ -488,3 +488,12 @@ test "it doesn't hold in a triangle that's thin enough for the slack to flatten"
   corners = [free(0, 0), free(10_946, 6765), free(6765, 4181)]
   expect not has_a_tangent(corners) and not has_parallels(corners)
 }
+
+// The sides are so nearly parallel that rounding moves their lines' crossing along them, by more
+// than the slack. NOTES.md has this too.
+test "a corner can be lost in a triangle that's a thousand times longer and thinner than that" {
+  corners = [free(0, 0), free(9_227_465, 5_702_887), free(5_702_887, 3_524_578)]
+  sides: List<Definition> = [:segment(1, 2), :segment(3, 1), :line(1, 2), :line(3, 1)]
+  figure = figure_of(corners + sides + [:crossing(4, 5, :first), :crossing(6, 7, :first)])
+  expect figure.undefined() == [8] and 1e-12 < distance(figure.at(9), figure.at(1)) < 1e-9
+}
