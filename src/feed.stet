@@ -16,15 +16,15 @@ pub data Update { revision: Size, removed: List<Id>, changed: Map<Id, Item> }
 pub type Feed {
   pub readonly screen: Screen,
   view: View,
-  shown: Map<Id, Item> = Map(),
-  shown_revision: Size? = none,  // none if `shown` wasn't drawn in the present view
-  is_ready: Bool = true,         // false from sending an update until the device asks for the next
+  sent: Map<Id, Item> = Map(),
+  sent_revision: Size? = none,  // none if `sent` wasn't drawn in the present view
+  is_ready: Bool = true,        // false from sending an update until the device asks for the next
 }
-  claim @shown.size <= max_objects
+  claim @sent.size <= max_objects
 
 pub fn Feed.new(screen: Screen, view: View) -> Feed {
-  claim result.screen == screen and result.view == view and result.shown.is_empty()
-  claim result.is_ready and result.shown_revision is none
+  claim result.screen == screen and result.view == view and result.sent.is_empty()
+  claim result.is_ready and result.sent_revision is none
 
   Feed { screen, view }
 }
@@ -36,35 +36,35 @@ pub fn Feed.mark_ready(edit self) {
 }
 
 pub fn Feed.set_view(edit self, view: View) {
-  claim identical(self, Feed { ..old self, view, shown_revision: none })
+  claim identical(self, Feed { ..old self, view, sent_revision: none })
 
   @view = view
-  @shown_revision = none
+  @sent_revision = none
 }
 
 pub fn Feed.is_due(self, latest_revision: Size) -> Bool {
-  @is_ready and @shown_revision != latest_revision
+  @is_ready and @sent_revision != latest_revision
 }
 
 // Returns the update that takes the device to `figure`, if it's due one. The caller has to send it.
 pub fn Feed.advance(edit self, figure: Figure) -> Update? {
   // There's an update just when the device is ready and behind, and then none until it asks again.
-  claim (result is not none) == (old @is_ready and old @shown_revision != figure.revision)
+  claim (result is not none) == (old @is_ready and old @sent_revision != figure.revision)
   claim if result is none { identical(self, old self) } else { not @is_ready }
   claim @screen == old @screen and @view == old @view
 
   // Whatever the device had, the update leaves it with this figure and nothing else.
   claim if result is some(update) {
-    update.revision == figure.revision and @shown_revision == figure.revision and every id: Id {
-      update.item_after(old @shown, id) == @shown.get(id)
-        and shows(@shown.get(id), figure.objects.get(id), @screen, @view)
+    update.revision == figure.revision and @sent_revision == figure.revision and every id: Id {
+      update.item_after(old @sent, id) == @sent.get(id)
+        and shows(@sent.get(id), figure.objects.get(id), @screen, @view)
     }
   }
 
   // It repeats nothing that the device has, and only removes what the device has and mustn't keep.
   claim if result is some(update) {
-    every id, item in update.changed { (old @shown).get(id) != item }
-      and every id in update.removed { (old @shown).has(id) and not @shown.has(id) }
+    every id, item in update.changed { (old @sent).get(id) != item }
+      and every id in update.removed { (old @sent).has(id) and not @sent.has(id) }
   }
 
   claim if result is some(update) { update.fits(@screen) and update.fits_a_frame() }
@@ -73,12 +73,12 @@ pub fn Feed.advance(edit self, figure: Figure) -> Update? {
   picture = render(figure.objects, @screen, @view)
   update = Update {
     revision: figure.revision,
-    removed: @shown.keys().filter(id => not picture.has(id)),
-    changed: picture.filter((id, item) => @shown.get(id) != item),
+    removed: @sent.keys().filter(id => not picture.has(id)),
+    changed: picture.filter((id, item) => @sent.get(id) != item),
   }
 
-  @shown = picture
-  @shown_revision = figure.revision
+  @sent = picture
+  @sent_revision = figure.revision
   @is_ready = false
   update
 }
