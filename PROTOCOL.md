@@ -16,6 +16,8 @@ A *view* is the position at the center of the screen's top left pixel, and then 
 | `05` | REMOVE | id | DONE or REFUSED |
 | `06` | NEXT | | A FIGURE, once there's a newer one |
 | `07` | LOOK | view | VIEW SET |
+| `08` | HIDE | a `u16` count, from 1 to 1000, and that many ids | DONE or REFUSED |
+| `09` | SHOW | the same | DONE or REFUSED |
 
 HELLO comes first, and only once. The width and height are from 1 to 1024 pixels. A frame that isn't exactly one of these, or is out of range, ends the connection.
 
@@ -48,6 +50,13 @@ Branch `03` is for curves that share a known point, as when P is reflected by tw
 A crossing with a segment or a ray is worked out as for its whole line, with the same branches. It's then undefined if that place is more than 10^-12 units past an end of either curve, and its twin never stands in for it. Two that lie along one line have no crossing, even at a shared end.
 
 An object is *undefined* while it's a crossing of curves that don't meet or that are the same curve, a line, segment or ray through coinciding points, a circle with no radius, or built on anything undefined. It keeps its id and definition, and returns as soon as it can.
+
+### Hiding
+HIDE and SHOW are edits for the whole class. Each makes exactly one revision, and its DONE has the first id listed. Ids may repeat, or already be as asked. If any names no object, the whole request is refused.
+
+A hidden object works like any other. It can be built on or edited, counts toward the 1000, and keeps its parents from being removed. Only SHOW unhides it, and hiding doesn't pass to its parents or children.
+
+A FIGURE leaves hidden objects out. So a device that has a newly hidden object gets its id to remove, and nothing more about it until it's shown, when it arrives as a new item. A device is never told to remove an object that it doesn't have.
 
 ## What the server sends
 | Byte | Frame | Fields |

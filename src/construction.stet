@@ -3,22 +3,28 @@ import ./definition { Definition, Id, Parent, Position }
 
 pub const max_objects = 1000
 
+pub type IdList = List<Id> where 1 <= it.size <= 1000
+
 pub type Edit =
   | add(Definition)
   | move(id: Id, to: Position)
   | redefine(id: Id, definition: Definition)
   | remove(Id)
+  | hide(IdList)
+  | show(IdList)
 
 pub type Refusal = full | no_such_object | not_earlier | wrong_role | not_free | in_use
 
 pub type Construction {
   pub readonly revision: Size = 0,
   pub readonly definitions: Map<Id, Definition> = Map(),
+  pub readonly hidden: Set<Id> = Set(),
   // Ids are never used again, so a request from a device that is behind can't hit a newer object.
   last_id: Id = 0,
 }
   claim @definitions.size <= max_objects
   claim every id, _ in @definitions { id <= @last_id }
+  claim every id in @hidden { @definitions.has(id) }
   // Each object is built on earlier ones, which still exist and have the roles that it needs.
   claim every id, definition in @definitions {
     every parent in definition.parents() { parent.id < id and provides(@definitions, parent) }
@@ -47,11 +53,12 @@ pub proof fn nothing_depends_on_itself(construction: Construction, chain: [Id]) 
 
 pub fn Construction.new() -> Construction {
   claim result.revision == 0 and result.definitions.is_empty() and result.last_id == 0
+  claim result.hidden.is_empty()
 
   Construction {}
 }
 
-// Makes the next revision, and returns the id of the object that was edited.
+// Makes the next revision, and returns the id of the object that was edited, or the first of them.
 pub fn Construction.apply(edit self, change: Edit) -> Id fails Refusal {
   // A valid edit is never refused, whatever it does to the figure, and no other is done.
   claim succeeds == (old self).allows(change)
@@ -63,6 +70,8 @@ pub fn Construction.apply(edit self, change: Edit) -> Id fails Refusal {
     :move(id, to) => @move(id, to)
     :redefine(id, definition) => @redefine(id, definition)
     :remove(id) => @remove(id)
+    :hide(ids) => @hide(ids)
+    :show(ids) => @show(ids)
   }
 
   @revision += 1
@@ -96,7 +105,24 @@ fn Construction.remove(edit self, id: Id) -> Id fails Refusal {
   if not @definitions.has(id) { fail Refusal.no_such_object }
   if @is_in_use(id) { fail Refusal.in_use }
   @definitions.swap_remove(id)
+  @hidden.swap_remove(id)
   id
+}
+
+fn Construction.hide(edit self, ids: IdList) -> Id fails Refusal {
+  @check_all_exist(ids)
+  @hidden.extend(ids)
+  ids[0]
+}
+
+fn Construction.show(edit self, ids: IdList) -> Id fails Refusal {
+  @check_all_exist(ids)
+  for id in ids { @hidden.swap_remove(id) }
+  ids[0]
+}
+
+fn Construction.check_all_exist(self, ids: [Id]) fails Refusal {
+  if not ids.all(id => @definitions.has(id)) { fail Refusal.no_such_object }
 }
 
 fn Construction.find(self, id: Id) -> Definition fails Refusal {
@@ -125,23 +151,38 @@ pub spec fn Construction.allows(self, change: Edit) -> Bool {
     :redefine(id, definition) =>
       @keeps_role(id, definition) and @can_build(definition) and names_only_earlier(definition, id)
     :remove(id) => @definitions.has(id) and not @has_children(id)
+    :hide(ids) | :show(ids) => every id in ids { @definitions.has(id) }
   }
 }
 
-// Says that this is the revision after `before`, and differs just by `change` to the object `id`.
+// Says that this is the revision after `before`, and differs just by `change`, whose DONE has `id`.
 pub spec fn Construction.follows(self, before: Construction, change: Edit, id: Id) -> Bool {
   is_done = match change {
     :add(definition) => id == before.last_id + 1 and @definitions.get(id) == definition
     :move(moved, to) => id == moved and @definitions.get(id) == :free_point(to)
     :redefine(redefined, definition) => id == redefined and @definitions.get(id) == definition
     :remove(removed) => id == removed and not @definitions.has(id)
+    :hide(ids) | :show(ids) => id == ids[0] and @definitions.get(id) == before.definitions.get(id)
+  }
+
+  hides_as_asked = every other: Id {
+    @hidden.has(other) == match change {
+      :add(_) | :remove(_) => other != id and before.hidden.has(other)
+      :move(_, _) | :redefine(_, _) => before.hidden.has(other)
+      :hide(ids) => ids.has(other) or before.hidden.has(other)
+      :show(ids) => not ids.has(other) and before.hidden.has(other)
+    }
   }
 
   // Ids count up by one, so none is used again, and they don't run out early.
   last_id = if change is :add(_) { id } else { before.last_id }
-  is_done and @revision == before.revision + 1 and @last_id == last_id and every other: Id {
-    other == id or @definitions.get(other) == before.definitions.get(other)
-  }
+  is_done
+    and hides_as_asked
+    and @revision == before.revision + 1
+    and @last_id == last_id
+    and every other: Id {
+      other == id or @definitions.get(other) == before.definitions.get(other)
+    }
 }
 
 spec fn Construction.has_room(self) -> Bool { @definitions.size < 1000 and @last_id < 0xffff_ffff }
@@ -190,6 +231,7 @@ pub spec fn Construction.has_fault(self, change: Edit, fault: Refusal) -> Bool {
     (:no_such_object, :move(id, _) | :remove(id)) => not @definitions.has(id)
     (:no_such_object, :redefine(id, definition)) =>
       not @definitions.has(id) or @lacks_parent(definition)
+    (:no_such_object, :hide(ids) | :show(ids)) => any id in ids { not @definitions.has(id) }
     (:not_earlier, :redefine(id, definition)) => not names_only_earlier(definition, id)
     (:wrong_role, :add(definition)) => @misuses_parent(definition)
     (:wrong_role, :redefine(id, definition)) =>

@@ -73,6 +73,34 @@ test "a removed object's id finds nothing, and isn't used again" {
   expect construction.apply(change) fails :no_such_object
 }
 
+test "hiding or showing makes one revision, even if ids repeat or are already as asked" {
+  var construction = sample()
+  expect construction.apply(:hide([5, 3, 5])) == 5 and construction.apply(:hide([3])) == 3
+  expect construction.hidden == Set.of([Id(3), Id(5)]) and construction.revision == 9
+  expect construction.apply(:show([7, 5, 5])) == 7
+  expect construction.hidden == Set.of([Id(3)]) and construction.revision == 10
+}
+
+test "one id that names nothing stops all of a HIDE or a SHOW" {
+  var construction = sample()
+  _ = construction.apply(:hide([2]))
+  before = copy construction
+  expect construction.apply(each(:hide([1, 8]), :hide([0, 1]), :show([2, 8]))) fails :no_such_object
+  expect construction == before
+}
+
+test "a hidden object works like any other, and stays hidden when it's edited" {
+  var construction = sample()
+  _ = construction.apply(:hide([6, 7]))
+  expect construction.apply(:remove(5)) fails :in_use
+  edits: List<Edit> = [:move(7, origin), :redefine(6, point(1, 1)), :add(:line(6, 7))]
+  for change in edits { _ = construction.apply(change) }
+  expect construction.hidden == Set.of([Id(6), Id(7)])
+
+  for id in [Id(8), Id(7)] { _ = construction.apply(:remove(id)) }
+  expect construction.hidden == Set.of([Id(6)])
+}
+
 test "a construction holds 1000 objects" {
   var construction = Construction()
   for id in 1..=1000 { expect Int(construction.apply(:add(point(0, 0)))) == id }

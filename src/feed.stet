@@ -53,11 +53,10 @@ pub fn Feed.advance(edit self, figure: Figure) -> Update? {
   claim if result is none { identical(self, old self) } else { not @is_ready }
   claim @screen == old @screen and @view == old @view
 
-  // Whatever the device had, the update leaves it with this figure and nothing else.
+  // Whatever the device had, the update leaves it with this figure's shown objects and no others.
   claim if result is some(update) {
     update.revision == figure.revision and @sent_revision == figure.revision and every id: Id {
-      update.item_after(old @sent, id) == @sent.get(id)
-        and shows(@sent.get(id), figure.objects.get(id), @screen, @view)
+      update.item_after(old @sent, id) == @sent.get(id) and @should_have(@sent.get(id), figure, id)
     }
   }
 
@@ -70,7 +69,7 @@ pub fn Feed.advance(edit self, figure: Figure) -> Update? {
   claim if result is some(update) { update.fits(@screen) and update.fits_a_frame() }
 
   if not @is_due(figure.revision) { return none }
-  picture = render(figure.objects, @screen, @view)
+  picture = @render(figure)
   update = Update {
     revision: figure.revision,
     removed: @sent.keys().filter(id => not picture.has(id)),
@@ -86,6 +85,14 @@ pub fn Feed.advance(edit self, figure: Figure) -> Update? {
 // What a device that had `before` has under this id, once it has applied the update.
 spec fn Update.item_after(self, before: Map<Id, Item>, id: Id) -> Item? {
   if @changed.has(id) { @changed.get(id) } else if @removed.has(id) { none } else { before.get(id) }
+}
+
+spec fn Feed.should_have(self, item: Item?, figure: Figure, id: Id) -> Bool {
+  if figure.hidden.has(id) {
+    item is none
+  } else {
+    shows(item, figure.objects.get(id), @screen, @view)
+  }
 }
 
 spec fn shows(item: Item?, object: Object?, screen: Screen, view: View) -> Bool {
@@ -117,13 +124,16 @@ pub spec fn Item.fits_a_frame(self) -> Bool {
   }
 }
 
-fn render(objects: Map<Id, Object>, screen: Screen, view: View) -> Map<Id, Item> {
-  claim every id: Id { shows(result.get(id), objects.get(id), screen, view) }
-  claim every _, item in result { item.fits(screen) and item.fits_a_frame() }
-  claim result.size <= objects.size
+fn Feed.render(self, figure: Figure) -> Map<Id, Item> {
+  claim every id: Id { @should_have(result.get(id), figure, id) }
+  claim every _, item in result { item.fits(@screen) and item.fits_a_frame() }
+  claim result.size <= figure.objects.size
 
   var picture = Map<Id, Item>()
-  for id, object in objects { picture[id] = item_for(object, screen, view) }
+  for id, object in figure.objects {
+    if not figure.hidden.has(id) { picture[id] = item_for(object, @screen, @view) }
+  }
+
   picture
 }
 

@@ -13,13 +13,18 @@ pub type Shape = point(Point) | curve(Curve)
 pub data Object { kind: Kind, shape: Shape? }
 
 // One revision of a construction. Only `solve` makes a Figure, and nothing changes one.
-pub type Figure { pub readonly revision: Size, pub readonly objects: Map<Id, Object> }
+pub type Figure {
+  pub readonly revision: Size,
+  pub readonly objects: Map<Id, Object>,  // the hidden ones too
+  pub readonly hidden: Set<Id>,
+}
   claim @objects.size <= max_objects
 
 // Starts from nothing each time, so the figure doesn't depend on how the points got where they are.
 pub fn solve(construction: Construction) -> Figure {
   claim never panics  // So no valid edit is lost because its figure couldn't be worked out.
   claim result.revision == construction.revision
+  claim identical(result.hidden, construction.hidden)
   claim every id: Id { result.objects.has(id) == construction.definitions.has(id) }
 
   // Each object is where its definition puts it, given where its parents are in this same figure.
@@ -80,7 +85,7 @@ pub fn solve(construction: Construction) -> Figure {
     objects[id] = Object { kind: definition.kind(), shape: place(definition, objects) }
   }
 
-  Figure { revision: construction.revision, objects }
+  Figure { revision: construction.revision, objects, hidden: construction.hidden }
 }
 
 spec fn is_defined(objects: Map<Id, Object>, id: Id) -> Bool {

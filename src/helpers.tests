@@ -40,5 +40,7 @@ pub fn edit_frame(change: Edit) -> List<u8> {
     :move(id, to) => calculator.move(id, to.x, to.y)
     :redefine(id, definition) => calculator.redefine(id, add_frame(definition))
     :remove(id) => calculator.remove(id)
+    :hide(ids) => calculator.hide(ids.map(id => Int(id)))
+    :show(ids) => calculator.show(ids.map(id => Int(id)))
   }
 }

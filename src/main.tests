@@ -378,6 +378,86 @@ test "two segments cross at their corner, unless they lie along one line" with s
   })
 }
 
+// Line 7 is the perpendicular bisector of points 1 and 2, and objects 3 to 6 are its scaffolding.
+fn bisector() -> List<List<u8>> {
+  [
+    calculator.add_point(-10, 0),
+    calculator.add_point(10, 0),
+    calculator.add_circle(1, 1, 2),
+    calculator.add_circle(2, 2, 1),
+    calculator.add_crossing(3, 4, 1),
+    calculator.add_crossing(3, 4, 2),
+    calculator.add_line(5, 6),
+  ]
+}
+
+// Sends one request, and expects just these frames in return.
+fn exchange(connection: Str, request: [u8], replies: [Str]) {
+  expect send(connection, request) == replies.flat_map(body => frame(body))
+}
+
+// Items, once point 2 of the bisector is at (20, 0).
+const item_1 = "00000001 01 01 01 0026 0020"
+const item_2 = "00000002 01 01 01 0044 0020"
+const item_7 = "00000007 04 01 02 0035 0000 0035 003f"
+
+// Leaves ann with revision 9, in which the scaffolding is hidden.
+fn hide_the_scaffolding() {
+  var ann = Pupil.centered("ann")
+  ann.draw(bisector())
+  expect ann.device.revision == 7
+
+  exchange("ann", calculator.hide([3, 4, 5, 6]), ["81 0000000000000008 00000003"])
+  exchange("ann", frame(next), [
+    "83 0000000000000008 0004 00000003 00000004 00000005 00000006 0000",
+  ])
+  exchange("ann", calculator.move(2, 20, 0), ["81 0000000000000009 00000002"])
+  exchange("ann", frame(next), ["83 0000000000000009 0000 0002 {item_2} {item_7}"])
+}
+
+test "hidden objects leave every screen, and still hold the figure together" with scenarios {
+  with_server(() => {
+    hide_the_scaffolding()
+    exchange("ann", calculator.remove(1), ["82 06"])
+    exchange("ann", calculator.show([3, 99]), ["82 02"])
+    exchange("bob", frame(hello), ["83 0000000000000009 0000 0003 {item_1} {item_2} {item_7}"])
+    exchange("cy", frame(hello), ["83 0000000000000009 0000 0003 {item_1} {item_2} {item_7}"])
+    exchange("cy", calculator.hide([]), ["80 01"])
+
+    exchange("bob", calculator.show([5]), ["81 000000000000000a 00000005"])
+    exchange("ann", frame(next), ["83 000000000000000a 0000 0001 00000005 03 01 01 0035 0006"])
+  })
+}
+
+test "the longest HIDE may arrive slowly, and figures keep coming meanwhile" with scenarios {
+  with_server(() => {
+    var ann = Pupil("ann"), bob = Pupil("bob")
+    ann.draw(List.filled(1000, calculator.add_point(0, 0)))
+    request = calculator.hide(List.filled_by(1000, i => 1000 - i))
+    for i, piece in request[..4000].chunks(500) {
+      bob.send([calculator.move(1, i, -1)])
+      ann.send([if i == 0 { calculator.next() + piece } else { copy piece }])
+      wait(30s)
+    }
+
+    expect ann.device.revision == 1001
+    ann.draw([request[4000..]])
+    expect ann.device.answers.last() == :done(1009, 1000) and ann.device.items.is_empty()
+  })
+}
+
+test "if one device removes a point as another hides it, all or none are hidden" with scenarios {
+  with_server(() => {
+    var pupils: List<Pupil> = [Pupil("ann"), Pupil("bob")]
+    pupils[0].send(List.filled(3, calculator.add_point(0, 0)))
+    requests = [calculator.remove(2), calculator.hide([1, 2, 3])]
+    simulate(only: [], () => tasks.each(edit pupils, (i, pupil) => pupil.send([requests[i]])))
+    left = Pupil("cy").device.items.keys()
+    expect (pupils[1].device.answers == [:done(4, 1)] and left == [])
+      or (pupils[1].device.answers == [:refused(2)] and left == [1, 3])
+  })
+}
+
 test "a device that falls behind gets one combined change, and delays nobody" with scenarios {
   with_server(() => {
     var ann = Pupil("ann"), slow = Pupil("slow")

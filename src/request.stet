@@ -1,12 +1,13 @@
 // Reads the frames that devices send. PROTOCOL.md describes them.
 import cursor { Cursor }
-import ./construction { Edit }
-import ./definition { Branch, Definition, Position }
+import ./construction { Edit, IdList }
+import ./definition { Branch, Definition, Id, Position }
 import ./screen { Scale, Screen, Side, View }
 
 const protocol_name = "GEO1"
 const length_size = 4
-const max_body_size = 64
+const max_short_body_size = 64  // Only HIDE and SHOW can be longer.
+const max_list_body_size = 3 + 4 * 1000
 
 pub type Request = hello(Screen, View) | change(Edit) | next | look(View)
 
@@ -16,12 +17,18 @@ pub data Malformed {}
 // frame has yet to arrive.
 pub fn parse_frame(input: [u8]) -> (Request, Size)? fails Malformed {
   body_size = Int(try input.be32(0))
-  if body_size > max_body_size { fail Malformed {} }
+  if not is_worth_reading(body_size, input.get(length_size)) { fail Malformed {} }
   frame_size = length_size + body_size
   var body = cursor.new(try input.slice(length_size, frame_size))
   request = read_request(edit body) catch _ { fail Malformed {} }
   if not body.is_at_end() { fail Malformed {} }
   (request, frame_size)
+}
+
+// A long frame is refused as soon as its length or its first byte rules out a HIDE and a SHOW.
+fn is_worth_reading(body_size: Int, first_byte: u8?) -> Bool {
+  fits_a_list = body_size <= max_list_body_size and body_size % 4 == 3
+  body_size <= max_short_body_size or (fits_a_list and first_byte is none | some(0x08 | 0x09))
 }
 
 fn read_request(edit body: Cursor) -> Request {
@@ -39,6 +46,8 @@ fn read_request(edit body: Cursor) -> Request {
     0x05 => :change(:remove(body.be32()))
     0x06 => :next
     0x07 => :look(read_view(edit body))
+    0x08 => :change(:hide(read_ids(edit body)))
+    0x09 => :change(:show(read_ids(edit body)))
     else => fail Malformed {}
   }
 }
@@ -63,6 +72,12 @@ fn read_branch(edit body: Cursor) -> Branch {
     3 => :away_from(body.be32())
     else => fail Malformed {}
   }
+}
+
+fn read_ids(edit body: Cursor) -> IdList {
+  var ids = List<Id>()
+  for _ in 0..body.be16() { ids.push(body.be32()) }
+  IdList.of(ids) else fail Malformed {}
 }
 
 fn read_position(edit body: Cursor) -> Position {

@@ -21,6 +21,8 @@ expect parse("02 08 00000001 00000002") fails Malformed {}
 expect parse("03 00000009 00000007 fffffffe") == :change(:move(9, Position { x: 7, y: -2 }))
 expect parse("04 00000009 04 00000001 00000002") == :change(:redefine(9, :line(1, 2)))
 expect parse("05 00000009") == :change(:remove(9))
+expect parse("08 0002 00000009 00000001") == :change(:hide([9, 1]))
+expect parse("09 0002 00000009 00000009") == :change(:show([9, 9]))
 
 expect parse("06") == :next
 
@@ -68,6 +70,27 @@ test "a body has to be exactly one request" {
 // A length that's too large is refused before its body arrives.
 expect parse_frame(hex("00000041")) fails Malformed {}
 expect parse_frame(hex("ffffffff")) fails Malformed {}
+expect parse_frame(hex("00000fa7")) fails Malformed {}
+
+test "a long frame is only awaited if it's a HIDE or a SHOW" {
+  length = each("00000043", "00000fa3")
+  for start in ["", "08", "09"] { expect parse_frame(hex("{length} {start}")) is none }
+  for start in ["01", "02", "07", "0a", "ff"] {
+    expect parse_frame(hex("{length} {start}")) fails Malformed {}
+  }
+}
+
+test "HIDE and SHOW have from 1 to 1000 ids, and as many as their count says" {
+  (kind, id) = (each("08", "09"), "00000007")
+  for count in [1, 15, 16, 1000] {
+    expect parse("{kind} {count.hex(4)} {id.repeat(count)}") is :change(:hide(ids) | :show(ids))
+      and ids.size == count
+  }
+
+  for (count, given) in [(0, 0), (1001, 1001), (0, 1), (1, 2), (2, 1), (1001, 1000), (0xffff, 1)] {
+    expect parse("{kind} {count.hex(4)} {id.repeat(given)}") fails Malformed {}
+  }
+}
 
 test "a damaged frame is read whole, awaited or refused" (at: u8, byte: u8) {
   var input = frame("02 01 00000007 fffffffe")

@@ -5,7 +5,7 @@ import server/scenarios { close, write_bytes }
 import /test/support/calculator { Calculator, Item }
 import ./clip
 import ./construction { Construction, Edit }
-import ./definition { Definition, Position }
+import ./definition { Definition, Id, Position }
 import ./figure { solve }
 import ./helpers { edit_frame, point }
 import ./main
@@ -42,11 +42,15 @@ type Sketch =
   | segment(Few, Few)
   | ray(Few, Few)
 
+type Several = List<Few> where 1 <= it.size <= 3
+
 type Action =
   | add(Sketch)
   | move(Few, Near, Near)
   | redefine(Few, Sketch)
   | remove(Few)
+  | hide(Several)
+  | show(Several)
   | next
   | look(Near, Near, Zoom)
   | reconnect
@@ -72,6 +76,7 @@ fn Sketch.definition(self) -> Definition {
 fn picture(construction: Construction, screen: Screen, view: View) -> Map<Int, Item> {
   var items = Map<Int, Item>()
   for id, object in solve(construction).objects {
+    if construction.hidden.has(id) { continue }
     strokes = object.shape.map(
       shape => clip.draw(shape, screen, view)
         .map(stroke => stroke.map(pixel => (Int(pixel.x), Int(pixel.y))))
@@ -116,6 +121,8 @@ fn Device.act(edit self, edit construction: Construction, action: Action) {
     :move(id, x, y) => @submit(edit construction, :move(id, Position { x, y: -y }))
     :redefine(id, sketch) => @submit(edit construction, :redefine(id, sketch.definition()))
     :remove(id) => @submit(edit construction, :remove(id))
+    :hide(ids) => @submit(edit construction, :hide(ids.map(id => Id(id))))
+    :show(ids) => @submit(edit construction, :show(ids.map(id => Id(id))))
     :next => {
       @send(calculator.next())
       @has_asked = true
@@ -179,6 +186,8 @@ fn Action.request(self) -> List<u8> {
     :move(id, x, y) => edit_frame(:move(id, Position { x, y: -y }))
     :redefine(id, sketch) => edit_frame(:redefine(id, sketch.definition()))
     :remove(id) => edit_frame(:remove(id))
+    :hide(ids) => calculator.hide(ids.map(id => Int(id)))
+    :show(ids) => calculator.show(ids.map(id => Int(id)))
     :next => calculator.next()
     :look(x, y, zoom) => calculator.look(-x, y, zoom)
     :reconnect => []

@@ -55,6 +55,10 @@ pub fn next() -> List<u8> { frame([0x06], []) }
 
 pub fn look(left: Int, top: Int, scale: Int) -> List<u8> { frame([0x07], [left, top, scale]) }
 
+pub fn hide(ids: [Int]) -> List<u8> { frame(concat([[0x08], u16(ids.size).be_bytes()]), ids) }
+
+pub fn show(ids: [Int]) -> List<u8> { frame(concat([[0x09], u16(ids.size).be_bytes()]), ids) }
+
 fn frame(start: [u8], numbers: [Int], end: [u8] = []) -> List<u8> {
   var bytes = List<u8>()
   bytes.put_be32(u32(start.size + 4 * numbers.size + end.size))
