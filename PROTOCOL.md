@@ -18,6 +18,7 @@ A *view* is the position at the center of the screen's top left pixel, and then 
 | `07` | LOOK | view | VIEW SET |
 | `08` | HIDE | a `u16` count, from 1 to 1000, and that many ids | DONE or REFUSED |
 | `09` | SHOW | the same | DONE or REFUSED |
+| `0a` | ADD HIDDEN | definition | DONE or REFUSED |
 
 HELLO comes first, and only once. The width and height are from 1 to 1024 pixels. A frame that isn't exactly one of these, or is out of range, ends the connection.
 
@@ -52,7 +53,7 @@ A crossing with a segment or a ray is worked out as for its whole line, with the
 An object is *undefined* while it's a crossing of curves that don't meet or that are the same curve, a line, segment or ray through coinciding points, a circle with no radius, or built on anything undefined. It keeps its id and definition, and returns as soon as it can.
 
 ### Hiding
-HIDE and SHOW are edits for the whole class. Each makes exactly one revision, and its DONE has the first id listed. Ids may repeat, or already be as asked. If any names no object, the whole request is refused.
+HIDE and SHOW are edits for the whole class. Each makes exactly one revision, and its DONE has the first id listed. Ids may repeat, or already be as asked. If any names no object, the whole request is refused. ADD HIDDEN is like ADD, but its object is hidden from its first revision.
 
 A hidden object works like any other. It can be built on or edited, counts toward the 1000, and keeps its parents from being removed. Only SHOW unhides it, and hiding doesn't pass to its parents or children.
 

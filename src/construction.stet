@@ -7,6 +7,7 @@ pub type IdList = List<Id> where 1 <= it.size <= 1000
 
 pub type Edit =
   | add(Definition)
+  | add_hidden(Definition)
   | move(id: Id, to: Position)
   | redefine(id: Id, definition: Definition)
   | remove(Id)
@@ -67,6 +68,7 @@ pub fn Construction.apply(edit self, change: Edit) -> Id fails Refusal {
 
   id = match change {
     :add(definition) => @add(definition)
+    :add_hidden(definition) => @add_hidden(definition)
     :move(id, to) => @move(id, to)
     :redefine(id, definition) => @redefine(id, definition)
     :remove(id) => @remove(id)
@@ -84,6 +86,12 @@ fn Construction.add(edit self, definition: Definition) -> Id fails Refusal {
   @check_parents(id, definition)
   @last_id = id
   @definitions[id] = definition
+  id
+}
+
+fn Construction.add_hidden(edit self, definition: Definition) -> Id fails Refusal {
+  id = @add(definition)
+  @hidden.add(id)
   id
 }
 
@@ -146,7 +154,7 @@ fn Construction.is_in_use(self, id: Id) -> Bool {
 
 pub spec fn Construction.allows(self, change: Edit) -> Bool {
   match change {
-    :add(definition) => @has_room() and @can_build(definition)
+    :add(definition) | :add_hidden(definition) => @has_room() and @can_build(definition)
     :move(id, _) => @definitions.get(id) is some(:free_point(_))
     :redefine(id, definition) =>
       @keeps_role(id, definition) and @can_build(definition) and names_only_earlier(definition, id)
@@ -158,7 +166,8 @@ pub spec fn Construction.allows(self, change: Edit) -> Bool {
 // Says that this is the revision after `before`, and differs just by `change`, whose DONE has `id`.
 pub spec fn Construction.follows(self, before: Construction, change: Edit, id: Id) -> Bool {
   is_done = match change {
-    :add(definition) => id == before.last_id + 1 and @definitions.get(id) == definition
+    :add(definition) | :add_hidden(definition) =>
+      id == before.last_id + 1 and @definitions.get(id) == definition
     :move(moved, to) => id == moved and @definitions.get(id) == :free_point(to)
     :redefine(redefined, definition) => id == redefined and @definitions.get(id) == definition
     :remove(removed) => id == removed and not @definitions.has(id)
@@ -168,6 +177,7 @@ pub spec fn Construction.follows(self, before: Construction, change: Edit, id: I
   hides_as_asked = every other: Id {
     @hidden.has(other) == match change {
       :add(_) | :remove(_) => other != id and before.hidden.has(other)
+      :add_hidden(_) => other == id or before.hidden.has(other)
       :move(_, _) | :redefine(_, _) => before.hidden.has(other)
       :hide(ids) => ids.has(other) or before.hidden.has(other)
       :show(ids) => not ids.has(other) and before.hidden.has(other)
@@ -175,7 +185,7 @@ pub spec fn Construction.follows(self, before: Construction, change: Edit, id: I
   }
 
   // Ids count up by one, so none is used again, and they don't run out early.
-  last_id = if change is :add(_) { id } else { before.last_id }
+  last_id = if change is :add(_) | :add_hidden(_) { id } else { before.last_id }
   is_done
     and hides_as_asked
     and @revision == before.revision + 1
@@ -226,14 +236,14 @@ spec fn Construction.has_children(self, id: Id) -> Bool {
 // An edit may have several faults, and any of them will do as the reason for refusing it.
 pub spec fn Construction.has_fault(self, change: Edit, fault: Refusal) -> Bool {
   match (fault, change) {
-    (:full, :add(_)) => not @has_room()
-    (:no_such_object, :add(definition)) => @lacks_parent(definition)
+    (:full, :add(_) | :add_hidden(_)) => not @has_room()
+    (:no_such_object, :add(definition) | :add_hidden(definition)) => @lacks_parent(definition)
     (:no_such_object, :move(id, _) | :remove(id)) => not @definitions.has(id)
     (:no_such_object, :redefine(id, definition)) =>
       not @definitions.has(id) or @lacks_parent(definition)
     (:no_such_object, :hide(ids) | :show(ids)) => any id in ids { not @definitions.has(id) }
     (:not_earlier, :redefine(id, definition)) => not names_only_earlier(definition, id)
-    (:wrong_role, :add(definition)) => @misuses_parent(definition)
+    (:wrong_role, :add(definition) | :add_hidden(definition)) => @misuses_parent(definition)
     (:wrong_role, :redefine(id, definition)) =>
       @definitions.has(id) and (not @keeps_role(id, definition) or @misuses_parent(definition))
     (:not_free, :move(id, _)) => @definitions.has(id) and not @allows(change)

@@ -111,6 +111,16 @@ test "a construction holds 1000 objects" {
   expect construction.apply(:add(point(0, 0))) == 1001
 }
 
+test "hidden objects count toward the 1000" {
+  var construction = Construction()
+  for _ in 1..=1000 { _ = construction.apply(:add_hidden(point(0, 0))) }
+  expect construction.apply(each(:add(point(0, 0)), :add_hidden(point(0, 0)))) fails :full
+  expect construction.revision == 1000 and construction.hidden.size == 1000
+}
+
+expect refusal_of(:add_hidden(:midpoint(1, 8))) == :no_such_object
+expect refusal_of(:add_hidden(:midpoint(1, 4))) == :wrong_role
+
 test "ids run out, and don't start again" {
   var construction = Construction { last_id: 0xffff_fffe }
   expect construction.apply(:add(point(0, 0))) == 0xffff_ffff

@@ -37,6 +37,7 @@ fn add_frame(definition: Definition) -> List<u8> {
 pub fn edit_frame(change: Edit) -> List<u8> {
   match change {
     :add(definition) => add_frame(definition)
+    :add_hidden(definition) => calculator.add_hidden(add_frame(definition))
     :move(id, to) => calculator.move(id, to.x, to.y)
     :redefine(id, definition) => calculator.redefine(id, add_frame(definition))
     :remove(id) => calculator.remove(id)

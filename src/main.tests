@@ -429,6 +429,17 @@ test "hidden objects leave every screen, and still hold the figure together" wit
   })
 }
 
+test "an object that's added hidden never reaches a device that's waiting" with scenarios {
+  with_server(() => {
+    join(["ann", "bob"])
+    exchange("bob", frame(next), [])
+    exchange("ann", frame("0a 01 00000007 fffffffe"), ["81 0000000000000001 00000001"])
+    exchange("bob", frame(next), ["83 0000000000000001 0000 0000"])
+    exchange("ann", calculator.show([1]), ["81 0000000000000002 00000001"])
+    exchange("bob", [], ["83 0000000000000002 0000 0001 00000001 01 01 01 0037 0022"])
+  })
+}
+
 test "the longest HIDE may arrive slowly, and figures keep coming meanwhile" with scenarios {
   with_server(() => {
     var ann = Pupil("ann"), bob = Pupil("bob")

@@ -48,6 +48,7 @@ fn read_request(edit body: Cursor) -> Request {
     0x07 => :look(read_view(edit body))
     0x08 => :change(:hide(read_ids(edit body)))
     0x09 => :change(:show(read_ids(edit body)))
+    0x0a => :change(:add_hidden(read_definition(edit body)))
     else => fail Malformed {}
   }
 }

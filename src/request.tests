@@ -23,6 +23,7 @@ expect parse("04 00000009 04 00000001 00000002") == :change(:redefine(9, :line(1
 expect parse("05 00000009") == :change(:remove(9))
 expect parse("08 0002 00000009 00000001") == :change(:hide([9, 1]))
 expect parse("09 0002 00000009 00000009") == :change(:show([9, 9]))
+expect parse("0a 06 00000001 00000002") == :change(:add_hidden(:segment(1, 2)))
 
 expect parse("06") == :next
 

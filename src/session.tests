@@ -46,6 +46,7 @@ type Several = List<Few> where 1 <= it.size <= 3
 
 type Action =
   | add(Sketch)
+  | add_hidden(Sketch)
   | move(Few, Near, Near)
   | redefine(Few, Sketch)
   | remove(Few)
@@ -118,6 +119,7 @@ fn Device.submit(edit self, edit construction: Construction, change: Edit) {
 fn Device.act(edit self, edit construction: Construction, action: Action) {
   match action {
     :add(sketch) => @submit(edit construction, :add(sketch.definition()))
+    :add_hidden(sketch) => @submit(edit construction, :add_hidden(sketch.definition()))
     :move(id, x, y) => @submit(edit construction, :move(id, Position { x, y: -y }))
     :redefine(id, sketch) => @submit(edit construction, :redefine(id, sketch.definition()))
     :remove(id) => @submit(edit construction, :remove(id))
@@ -183,6 +185,7 @@ type Batch = List<Action> where it.size <= 6
 fn Action.request(self) -> List<u8> {
   match self {
     :add(sketch) => edit_frame(:add(sketch.definition()))
+    :add_hidden(sketch) => edit_frame(:add_hidden(sketch.definition()))
     :move(id, x, y) => edit_frame(:move(id, Position { x, y: -y }))
     :redefine(id, sketch) => edit_frame(:redefine(id, sketch.definition()))
     :remove(id) => edit_frame(:remove(id))

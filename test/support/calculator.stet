@@ -44,6 +44,9 @@ pub fn add_segment(a: Int, b: Int) -> List<u8> { frame([0x02, 6], [a, b]) }
 
 pub fn add_ray(a: Int, b: Int) -> List<u8> { frame([0x02, 7], [a, b]) }
 
+// Adds the object that the frame `add` would, but hidden.
+pub fn add_hidden(add: [u8]) -> List<u8> { frame([0x0a], [], add[5..]) }
+
 pub fn move(id: Int, x: Int, y: Int) -> List<u8> { frame([0x03], [id, x, y]) }
 
 // Defines the object as the frame `add` would define a new one.
