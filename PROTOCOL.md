@@ -19,6 +19,7 @@ A *view* is the position at the center of the screen's top left pixel, and then 
 | `08` | HIDE | a `u16` count, from 1 to 1000, and that many ids | DONE or REFUSED |
 | `09` | SHOW | the same | DONE or REFUSED |
 | `0a` | ADD HIDDEN | definition | DONE or REFUSED |
+| `0b` | REVEAL | `u8`: `01` for on, `00` for off | VIEW SET |
 
 HELLO comes first, and only once. The width and height are from 1 to 1024 pixels. A frame that isn't exactly one of these, or is out of range, ends the connection.
 
@@ -59,6 +60,8 @@ A hidden object works like any other. It can be built on or edited, counts towar
 
 A FIGURE leaves hidden objects out. So a device that has a newly hidden object gets its id to remove, and nothing more about it until it's shown, when it arrives as a new item. A device is never told to remove an object that it doesn't have.
 
+While REVEAL is on, that device alone also gets the hidden objects, with hex `80` added to the kind's byte. So it gets an item anew whenever that's hidden or shown. REVEAL is off after HELLO, and LOOK leaves it alone. Like LOOK, it makes no revision, and makes a FIGURE due.
+
 ## What the server sends
 | Byte | Frame | Fields |
 |-|-|-|
@@ -66,7 +69,7 @@ A FIGURE leaves hidden objects out. So a device that has a newly hidden object g
 | `81` | DONE | `revision: u64`, and the id of the object |
 | `82` | REFUSED | `reason: u8`. Nothing has changed |
 | `83` | FIGURE | `revision: u64`, a `u16` count and that many ids to remove, a `u16` count and that many items |
-| `84` | VIEW SET | Each later FIGURE is drawn in the new view |
+| `84` | VIEW SET | Each later FIGURE follows that LOOK or REVEAL |
 
 The empty construction is revision 0, and each edit that's done makes the next. Ids count up from 1, and are never used again.
 
@@ -87,7 +90,7 @@ The empty construction is revision 0, and each edit that's done makes the next. 
 | 6 | Another object is built on the one to remove |
 
 ### Figures
-A FIGURE is the difference between the one before it, or an empty screen, and the latest revision. Apply all of it, draw the screen, and then send NEXT. The server sends no other FIGURE until then, so a slow device skips the revisions in between. A NEXT that arrives while another is still unanswered adds nothing, but one that arrives after the answer was sent asks again, even if the device has yet to read it. A FIGURE is sent for a new revision or view even if nothing on the screen differs.
+A FIGURE is the difference between the one before it, or an empty screen, and the latest revision. Apply all of it, draw the screen, and then send NEXT. The server sends no other FIGURE until then, so a slow device skips the revisions in between. A NEXT that arrives while another is still unanswered adds nothing, but one that arrives after the answer was sent asks again, even if the device has yet to read it. A FIGURE is sent for a new revision, a LOOK or a REVEAL even if nothing on the screen differs.
 
 An *item* adds or replaces one object. It's the object's id, its kind's byte, and a `u8` count of strokes. The count is 0 if the object is off the screen, and `ff`, with no strokes, if it's undefined.
 

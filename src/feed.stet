@@ -9,22 +9,23 @@ import ./figure { Figure, Object }
 import ./screen { Screen, Stroke, View }
 
 // An object as a device has it. It has no strokes if it's off the screen, and none if undefined.
-pub data Item { kind: Kind, strokes: List<Stroke>? }
+pub data Item { kind: Kind, strokes: List<Stroke>?, is_hidden: Bool = false }
 
 pub data Update { revision: Size, removed: List<Id>, changed: Map<Id, Item> }
 
 pub type Feed {
   pub readonly screen: Screen,
   view: View,
+  is_revealing: Bool = false,
   sent: Map<Id, Item> = Map(),
-  sent_revision: Size? = none,  // none if `sent` wasn't drawn in the present view
+  sent_revision: Size? = none,  // none if `sent` is from before a LOOK or a REVEAL
   is_ready: Bool = true,        // false from sending an update until the device asks for the next
 }
   claim @sent.size <= max_objects
 
 pub fn Feed.new(screen: Screen, view: View) -> Feed {
   claim result.screen == screen and result.view == view and result.sent.is_empty()
-  claim result.is_ready and result.sent_revision is none
+  claim result.is_ready and result.sent_revision is none and not result.is_revealing
 
   Feed { screen, view }
 }
@@ -42,6 +43,13 @@ pub fn Feed.set_view(edit self, view: View) {
   @sent_revision = none
 }
 
+pub fn Feed.set_revealing(edit self, is_revealing: Bool) {
+  claim identical(self, Feed { ..old self, is_revealing, sent_revision: none })
+
+  @is_revealing = is_revealing
+  @sent_revision = none
+}
+
 pub fn Feed.is_due(self, latest_revision: Size) -> Bool {
   @is_ready and @sent_revision != latest_revision
 }
@@ -51,9 +59,10 @@ pub fn Feed.advance(edit self, figure: Figure) -> Update? {
   // There's an update just when the device is ready and behind, and then none until it asks again.
   claim (result is not none) == (old @is_ready and old @sent_revision != figure.revision)
   claim if result is none { identical(self, old self) } else { not @is_ready }
-  claim @screen == old @screen and @view == old @view
+  claim @screen == old @screen and @view == old @view and @is_revealing == old @is_revealing
 
-  // Whatever the device had, the update leaves it with this figure's shown objects and no others.
+  // Whatever the device had, the update leaves it with this figure's shown objects, and the hidden
+  // ones too only if it asked.
   claim if result is some(update) {
     update.revision == figure.revision and @sent_revision == figure.revision and every id: Id {
       update.item_after(old @sent, id) == @sent.get(id) and @should_have(@sent.get(id), figure, id)
@@ -88,11 +97,9 @@ spec fn Update.item_after(self, before: Map<Id, Item>, id: Id) -> Item? {
 }
 
 spec fn Feed.should_have(self, item: Item?, figure: Figure, id: Id) -> Bool {
-  if figure.hidden.has(id) {
-    item is none
-  } else {
-    shows(item, figure.objects.get(id), @screen, @view)
-  }
+  if figure.hidden.has(id) and not @is_revealing { return item is none }
+  shows(item, figure.objects.get(id), @screen, @view)
+    and if item is some(drawn) { drawn.is_hidden == figure.hidden.has(id) }
 }
 
 spec fn shows(item: Item?, object: Object?, screen: Screen, view: View) -> Bool {
@@ -131,14 +138,17 @@ fn Feed.render(self, figure: Figure) -> Map<Id, Item> {
 
   var picture = Map<Id, Item>()
   for id, object in figure.objects {
-    if not figure.hidden.has(id) { picture[id] = item_for(object, @screen, @view) }
+    is_hidden = figure.hidden.has(id)
+    if @is_revealing or not is_hidden { picture[id] = item_for(object, is_hidden, @screen, @view) }
   }
 
   picture
 }
 
-fn item_for(object: Object, screen: Screen, view: View) -> Item {
+fn item_for(object: Object, is_hidden: Bool, screen: Screen, view: View) -> Item {
   claim shows(result, object, screen, view) and result.fits(screen) and result.fits_a_frame()
+  claim result.is_hidden == is_hidden
 
-  Item { kind: object.kind, strokes: object.shape.map(shape => clip.draw(shape, screen, view)) }
+  strokes = object.shape.map(shape => clip.draw(shape, screen, view))
+  Item { kind: object.kind, strokes, is_hidden }
 }

@@ -57,7 +57,17 @@ test "an undefined object is told from one that's off the screen" {
 
 type Near = i32 where -3 <= it <= 12
 type Few = u32 where 1 <= it <= 9
-type Step = drag(Few, Near, Near) | join(Few, Few) | cross(Few, Few) | erase(Few) | pan(Near) | ask
+
+type Step =
+  | drag(Few, Near, Near)
+  | join(Few, Few)
+  | cross(Few, Few)
+  | erase(Few)
+  | hide(Few)
+  | show(Few)
+  | pan(Near)
+  | set_revealing(Bool)
+  | ask
 
 test "after any history, a device has what a new one would be sent" (steps: List<Step>) {
   var construction = construction_of([
@@ -69,12 +79,19 @@ test "after any history, a device has what a new one would be sent" (steps: List
     :crossing(4, 5, :first),
   ])
   var view = view_from(0), feed = Feed(small, view), device = Map<Id, Item>()
+  var is_revealing = false
   for step in steps + [Step.ask] {
     match step {
       :drag(id, x, y) => _ = construction.apply(:move(id, Position { x, y })) catch _ {}
       :join(a, b) => _ = construction.apply(:add(:line(a, b))) catch _ {}
       :cross(a, b) => _ = construction.apply(:add(:crossing(a, b, :second))) catch _ {}
       :erase(id) => _ = construction.apply(:remove(id)) catch _ {}
+      :hide(id) => _ = construction.apply(:hide([id])) catch _ {}
+      :show(id) => _ = construction.apply(:show([id])) catch _ {}
+      :set_revealing(is_on) => {
+        is_revealing = is_on
+        feed.set_revealing(is_on)
+      }
       :pan(x) => {
         view = view_from(x)
         feed.set_view(view)
@@ -89,6 +106,7 @@ test "after any history, a device has what a new one would be sent" (steps: List
     }
 
     var newcomer = Feed(small, view)
+    newcomer.set_revealing(is_revealing)
     if update is not none or step is :ask { expect device == newcomer.next(construction).changed }
   }
 }

@@ -429,6 +429,54 @@ test "hidden objects leave every screen, and still hold the figure together" wit
   })
 }
 
+test "a device that asks gets the hidden objects, and one that's behind the net change"
+    with scenarios {
+  with_server(() => {
+    hide_the_scaffolding()
+    var bob = Pupil.centered("bob")
+    bob.draw([calculator.reveal_hidden(true)])
+    expect bob.device.answers == [:view_set] and bob.device.revision == 9
+    expect bob.device.items.map((id, item) => (id, Int(item.kind)))
+      == [(1, 1), (2, 1), (7, 4), (3, 0x85), (4, 0x85), (5, 0x83), (6, 0x83)]
+    expect bob.device.pixel_of(5) == (53, 6) and bob.device.pixel_of(6) == (53, 58)
+
+    exchange("bob", calculator.show([5]), ["81 000000000000000a 00000005"])
+    for device in ["ann", "bob"] {
+      exchange(device, frame(next), ["83 000000000000000a 0000 0001 00000005 03 01 01 0035 0006"])
+    }
+
+    exchange("bob", frame("0b 00"), ["84"])
+    exchange("bob", frame(next), ["83 000000000000000a 0003 00000003 00000004 00000006 0000"])
+
+    bob.send([
+      calculator.hide([7, 7]),
+      calculator.show([7, 3]),
+      calculator.hide([3]),
+      calculator.add_hidden(calculator.add_midpoint(1, 2)),
+      calculator.remove(8),
+    ])
+    expect bob.device.answers[1..]
+      == [:done(11, 7), :done(12, 7), :done(13, 3), :done(14, 8), :done(15, 8)]
+    exchange("ann", frame(next), ["83 000000000000000f 0000 0000"])
+  })
+}
+
+test "REVEAL always makes a figure due, and lasts through LOOK but not a new HELLO" with scenarios {
+  with_server(() => {
+    join(["ann"])
+    exchange("ann", frame(next) + frame("0b 00"), ["84", "83 0000000000000000 0000 0000"])
+    exchange("ann", frame("0b 01") + frame(add_point), ["84", "81 0000000000000001 00000001"])
+    exchange("ann", frame(next), ["83 0000000000000001 0000 0001 00000001 01 01 01 0037 0022"])
+    exchange("ann", calculator.hide([1]), ["81 0000000000000002 00000001"])
+    exchange("ann", frame(next), ["83 0000000000000002 0000 0001 00000001 81 01 01 0037 0022"])
+    exchange("ann", calculator.look(1, 0, 2), ["84"])
+    exchange("ann", frame(next), ["83 0000000000000002 0000 0001 00000001 81 01 01 0003 0001"])
+
+    close("ann")
+    exchange("ann", frame(hello), ["83 0000000000000002 0000 0000"])
+  })
+}
+
 test "an object that's added hidden never reaches a device that's waiting" with scenarios {
   with_server(() => {
     join(["ann", "bob"])

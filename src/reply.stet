@@ -5,6 +5,7 @@ import ./definition { Kind }
 import ./feed { Item, Update }
 
 const undefined_mark: u8 = 0xff
+const hidden_mark: u8 = 0x80
 
 pub table Goodbye | code: u8 {
   malformed       | 1
@@ -71,7 +72,7 @@ fn put_item(edit fields: List<u8>, item: Item) {
   // Four strokes of 255 pixels fit in this. It shows that a whole frame's length fits in a u32.
   claim fields.size <= old fields.size + 4096
 
-  fields.push(kind_code(item.kind))
+  fields.push(kind_code(item.kind) | if item.is_hidden { hidden_mark } else { 0 })
   strokes = item.strokes else return fields.push(undefined_mark)
   fields.push(u8(strokes.size))
   for at, stroke in strokes {

@@ -9,7 +9,7 @@ const length_size = 4
 const max_short_body_size = 64  // Only HIDE and SHOW can be longer.
 const max_list_body_size = 3 + 4 * 1000
 
-pub type Request = hello(Screen, View) | change(Edit) | next | look(View)
+pub type Request = hello(Screen, View) | change(Edit) | next | look(View) | set_revealing(Bool)
 
 pub data Malformed {}
 
@@ -49,6 +49,7 @@ fn read_request(edit body: Cursor) -> Request {
     0x08 => :change(:hide(read_ids(edit body)))
     0x09 => :change(:show(read_ids(edit body)))
     0x0a => :change(:add_hidden(read_definition(edit body)))
+    0x0b => :set_revealing(read_switch(edit body))
     else => fail Malformed {}
   }
 }
@@ -79,6 +80,14 @@ fn read_ids(edit body: Cursor) -> IdList {
   var ids = List<Id>()
   for _ in 0..body.be16() { ids.push(body.be32()) }
   IdList.of(ids) else fail Malformed {}
+}
+
+fn read_switch(edit body: Cursor) -> Bool {
+  match body.u8() {
+    0 => false
+    1 => true
+    else => fail Malformed {}
+  }
 }
 
 fn read_position(edit body: Cursor) -> Position {

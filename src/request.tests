@@ -26,6 +26,7 @@ expect parse("09 0002 00000009 00000009") == :change(:show([9, 9]))
 expect parse("0a 06 00000001 00000002") == :change(:add_hidden(:segment(1, 2)))
 
 expect parse("06") == :next
+expect parse("0b 00") == :set_revealing(false) and parse("0b 01") == :set_revealing(true)
 
 test "a screen has 1 to 1024 pixels each way, and a pixel is at least one unit" {
   view = View { corner: Position { x: -1, y: 2 }, units_per_pixel: 3 }
@@ -46,6 +47,7 @@ fn written(request: Request) -> List<u8> {
     :change(change) => edit_frame(change)
     :next => calculator.next()
     :look(view) => calculator.look(view.corner.x, view.corner.y, view.units_per_pixel)
+    :set_revealing(is_on) => calculator.reveal_hidden(is_on)
   }
 }
 
@@ -66,6 +68,10 @@ test "part of a frame waits for the rest" {
 test "a body has to be exactly one request" {
   body = each("", "00", "ff", "02", "02 00", "02 01 00000007", "02 01 00000007 00000007 00")
   expect parse(body) fails Malformed {}
+}
+
+test "REVEAL is either on or off" {
+  expect parse(each("0b", "0b 02", "0b 81", "0b ff", "0b 01 00")) fails Malformed {}
 }
 
 // A length that's too large is refused before its body arrives.

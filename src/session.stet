@@ -85,6 +85,10 @@ fn answer(edit connection: Connection, edit feed: Feed, asked: Request) {
       feed.set_view(view)
       connection.send(reply.view_set())
     }
+    :set_revealing(is_on) => {
+      feed.set_revealing(is_on)
+      connection.send(reply.view_set())
+    }
   }
 }
 

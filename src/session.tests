@@ -54,6 +54,7 @@ type Action =
   | show(Several)
   | next
   | look(Near, Near, Zoom)
+  | set_revealing(Bool)
   | reconnect
 
 // Before the action, each eager device catches up and asks again, so it is left waiting.
@@ -74,16 +75,22 @@ fn Sketch.definition(self) -> Definition {
 }
 
 // The whole screen, drawn afresh. PROTOCOL.md numbers the kinds in the order that they're declared.
-fn picture(construction: Construction, screen: Screen, view: View) -> Map<Int, Item> {
+fn picture(
+  construction: Construction,
+  screen: Screen,
+  view: View,
+  is_revealing: Bool,
+) -> Map<Int, Item> {
   var items = Map<Int, Item>()
   for id, object in solve(construction).objects {
-    if construction.hidden.has(id) { continue }
+    is_hidden = construction.hidden.has(id)
+    if is_hidden and not is_revealing { continue }
     strokes = object.shape.map(
       shape => clip.draw(shape, screen, view)
         .map(stroke => stroke.map(pixel => (Int(pixel.x), Int(pixel.y))))
     )
     kind = (construction.definitions.get(id) else panic("it was solved")).kind()
-    items[Int(id)] = Item { kind: u8(Int(kind) + 1), strokes }
+    items[Int(id)] = Item { kind: u8(Int(kind) + if is_hidden { 0x81 } else { 1 }), strokes }
   }
 
   items
@@ -95,6 +102,7 @@ data Device {
   real: Calculator,
   model: Calculator,
   view: View = View { corner: Position { x: 0, y: 0 }, units_per_pixel: 1 },
+  is_revealing: Bool = false,
   has_asked: Bool = true,
 }
 
@@ -135,6 +143,12 @@ fn Device.act(edit self, edit construction: Construction, action: Action) {
       @model.answers.push(:view_set)
       @model.has_new_view = true
     }
+    :set_revealing(is_on) => {
+      @send(calculator.reveal_hidden(is_on))
+      @is_revealing = is_on
+      @model.answers.push(:view_set)
+      @model.has_new_view = true
+    }
     :reconnect => {
       close(@seat.name)
       self = Device(@seat)
@@ -144,7 +158,7 @@ fn Device.act(edit self, edit construction: Construction, action: Action) {
 
 fn Device.check(edit self, construction: Construction) {
   if @has_asked and (@model.revision < construction.revision or @model.has_new_view) {
-    @model.items = picture(construction, @seat.screen, @view)
+    @model.items = picture(construction, @seat.screen, @view, @is_revealing)
     @model.revision = construction.revision
     @model.figures_received += 1
     @model.has_new_view = false
@@ -193,6 +207,7 @@ fn Action.request(self) -> List<u8> {
     :show(ids) => calculator.show(ids.map(id => Int(id)))
     :next => calculator.next()
     :look(x, y, zoom) => calculator.look(-x, y, zoom)
+    :set_revealing(is_on) => calculator.reveal_hidden(is_on)
     :reconnect => []
   }
 }

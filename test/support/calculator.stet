@@ -62,6 +62,10 @@ pub fn hide(ids: [Int]) -> List<u8> { frame(concat([[0x08], u16(ids.size).be_byt
 
 pub fn show(ids: [Int]) -> List<u8> { frame(concat([[0x09], u16(ids.size).be_bytes()]), ids) }
 
+pub fn reveal_hidden(is_on: Bool) -> List<u8> {
+  frame([0x0b, if is_on { 1 } else { 0 }], [])
+}
+
 fn frame(start: [u8], numbers: [Int], end: [u8] = []) -> List<u8> {
   var bytes = List<u8>()
   bytes.put_be32(u32(start.size + 4 * numbers.size + end.size))
