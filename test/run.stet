@@ -1,16 +1,18 @@
 // Runs the built server at its largest: 1000 objects that nearly all move with one point, and a
-// class of 40 devices with the largest screens. PROGRAM is its path, and PORT is a free port.
+// class of 40 devices with the largest screens. Then it hides them all. PROGRAM is its path, and
+// PORT is a free port.
 import exec
 import net
 import settings
 import tasks
 import unix
-import ./support/calculator { Calculator }
+import ./support/calculator { Calculator, Item }
 
 const class_size = 40
 const object_count = 1000
 const drags_each = 20
 const burst_size = 5000
+const hiding_rounds = 500
 const shutdown_goodbye: [u8; 6] = [0, 0, 0, 2, 0x80, 4]
 
 type Device { socket: net.Conn, state: Calculator }
@@ -72,6 +74,13 @@ fn largest_construction() -> List<u8> {
   frames
 }
 
+// Hides all the objects and shows them again, many times over, and ends with them hidden.
+fn Device.hide_everything(edit self) {
+  ids = List.filled_by(object_count, i => i + 1)
+  round = calculator.show(ids) + calculator.hide(ids)
+  @submit(List.filled(hiding_rounds, round).join([]), 2 * hiding_rounds)
+}
+
 fn timed<E>(label: Str, work: fn() fails E) {
   start = Clock.monotonic()
   work()
@@ -103,7 +112,7 @@ fn main() {
   burst = List.filled_by(burst_size, i => calculator.move(2, 400 + i % 100, 0)).join([])
   timed("a burst of drags", () => teacher.submit(burst, burst_size))
 
-  revision = object_count + class_size * drags_each + burst_size
+  var revision = object_count + class_size * drags_each + burst_size
   timed(
     "everyone catching up",
     () => tasks.each(edit pupils, (_, pupil) => pupil.catch_up(revision)),
@@ -112,6 +121,17 @@ fn main() {
   if sleeper.state.figures_received != 2 { panic("a device that slept got more than one change") }
   if sleeper.state.items.size != object_count { panic("objects are missing") }
   if pupils.any(pupil => pupil.state.items != sleeper.state.items) { panic("the screens differ") }
+
+  timed("a burst of the longest HIDEs and SHOWs", () => teacher.hide_everything())
+  revision += 2 * hiding_rounds
+  teacher.socket.add(calculator.reveal_hidden(true))
+  teacher.catch_up(revision)
+  marked = Map.of_pairs(
+    sleeper.state.items.map((id, item) => (id, Item { ..item, kind: item.kind + 0x80 }))
+  )
+  if teacher.state.items != marked { panic("hiding changed the figure") }
+  tasks.each(edit pupils, (_, pupil) => pupil.catch_up(revision))
+  if pupils.any(pupil => not pupil.state.items.is_empty()) { panic("a hidden object was left") }
 
   // On Windows, :term is a kill.
   if Process.system() is :windows { return }
