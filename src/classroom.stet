@@ -4,13 +4,14 @@ import shared_state { SharedState }
 import tasks
 import ./construction { Construction, Edit, Refusal }
 import ./definition { Id }
-import ./figure { Figure, solve }
+import ./figure { Figure, hiding_moves_nothing, solve }
 
 pub const figure_changed = tasks.Notify.new()
 
 pub shared port Classroom = SharedState<Board>
 
 pub type Board { construction: Construction, figure: Frozen<Figure> }
+  claim solve(@construction) returns _
   claim identical(@figure.value, solve(@construction))
 
 // The object that an edit was about, and the revision that it made.
@@ -27,6 +28,15 @@ fn Board.apply(edit self, change: Edit) -> Receipt fails Refusal {
   claim if fails refusal { (old @construction).has_fault(change, refusal) }
   claim if fails { identical(self, old self) } else { result.revision == @figure.revision }
   claim if succeeds { @construction.follows(old @construction, change, result.id) }
+
+  // Hiding or showing never changes where anything is, or whether it's defined.
+  claim every id: Id {
+    if change is :hide(_) | :show(_) {
+      identical(@figure.objects.get(id), (old @figure).objects.get(id))
+    }
+  } by {
+    if change is :hide(_) | :show(_) { hiding_moves_nothing(old @construction, @construction, id) }
+  }
 
   id = @construction.apply(change)
   @figure = Frozen.of(solve(@construction))

@@ -125,7 +125,7 @@ fn Construction.hide(edit self, ids: IdList) -> Id fails Refusal {
 
 fn Construction.show(edit self, ids: IdList) -> Id fails Refusal {
   @check_all_exist(ids)
-  for id in ids { @hidden.swap_remove(id) }
+  @hidden.remove_all(Set.of(ids))
   ids[0]
 }
 

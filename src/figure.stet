@@ -156,6 +156,37 @@ pub proof fn objects_return(before: Construction, after: Construction, family: S
   }
 }
 
+// The objects' places follow from their definitions alone, whichever of them are hidden.
+pub proof fn hiding_moves_nothing(before: Construction, after: Construction, id: Id) {
+  require every other: Id {
+    before.definitions.get(other) == after.definitions.get(other)
+  }
+
+  claim if solve(before) returns was and solve(after) returns now {
+    identical(was.objects.get(id), now.objects.get(id))
+  }
+
+  decreases id
+
+  definition = before.definitions.get(id) else return
+  match definition {
+    :free_point(_) => {}
+    :midpoint(a, b)
+        | :line(a, b)
+        | :segment(a, b)
+        | :ray(a, b)
+        | :crossing(a, b, :first | :second) => {
+      hiding_moves_nothing(before, after, a)
+      hiding_moves_nothing(before, after, b)
+    }
+    :circle(a, b, c) | :crossing(a, b, :away_from(c)) => {
+      hiding_moves_nothing(before, after, a)
+      hiding_moves_nothing(before, after, b)
+      hiding_moves_nothing(before, after, c)
+    }
+  }
+}
+
 // Returns none if a parent is undefined, or if there's no such shape where the parents are now.
 fn place(definition: Definition, objects: Map<Id, Object>) -> Shape? {
   proved require can_place(definition, objects)
