@@ -24,6 +24,20 @@ pub fn draw(shape: Shape, screen: Screen, view: View) -> List<Stroke> {
   claim screen.fits(result)
   claim result.size <= 4 and every stroke in result { 1 <= stroke.size <= 101 }
 
+  // A line, a segment or a ray is at most one stroke, of two pixels.
+  claim if shape is :curve(:straight(_, _)) { result is [] | [[_, _]] }
+
+  // An end that's on the screen shows, and has the same pixel as its point.
+  claim if shape is :curve(:straight(line, :segment(_) | :ray))
+      and draw_point(locate(line.origin, view), screen) is [[pixel]] {
+    result is [[first, _]] and first == pixel
+  }
+
+  claim if shape is :curve(:straight(_, :segment(end)))
+      and draw_point(locate(end, view), screen) is [[pixel]] {
+    result is [[_, last]] and last == pixel
+  }
+
   match shape {
     :point(point) => draw_point(locate(point, view), screen)
     :curve(:straight(line, coverage)) => draw_straight(line, coverage, screen, view)

@@ -51,6 +51,15 @@ pub fn solve(construction: Construction) -> Figure {
     }
   }
 
+  // A segment or a ray is undefined just when the line through its points would be.
+  claim every id, definition in construction.definitions {
+    match definition {
+      :segment(from, to) | :ray(from, to) =>
+        is_defined(result.objects, id) == (place(:line(from, to), result.objects) is not none)
+      else => true
+    }
+  }
+
   var objects = Map<Id, Object>()
   ids = construction.definitions.keys().sorted()  // Parents have smaller ids.
   for at, id in ids {
@@ -185,6 +194,48 @@ pub proof fn hiding_moves_nothing(before: Construction, after: Construction, id:
       hiding_moves_nothing(before, after, c)
     }
   }
+}
+
+// If `whole` is `cut` with a line for each segment and ray, then whatever is defined in `cut` is
+// defined in `whole`, and in the same place. So an end can make a crossing vanish, but never move.
+pub proof fn ends_move_nothing(cut: Construction, whole: Construction, id: Id) {
+  require every member, definition in cut.definitions {
+    whole.definitions.get(member) == definition_without_ends(definition)
+  }
+
+  claim if solve(cut) returns part and solve(whole) returns all {
+    if part.objects.get(id) is some(object) and object.shape is some(shape) {
+      all.objects.get(id) is some(other) and identical(other.shape, some(shape_without_ends(shape)))
+    }
+  }
+
+  decreases id
+
+  definition = cut.definitions.get(id) else return
+  match definition {
+    :free_point(_) => {}
+    :midpoint(a, b)
+        | :line(a, b)
+        | :segment(a, b)
+        | :ray(a, b)
+        | :crossing(a, b, :first | :second) => {
+      ends_move_nothing(cut, whole, a)
+      ends_move_nothing(cut, whole, b)
+    }
+    :circle(a, b, c) | :crossing(a, b, :away_from(c)) => {
+      ends_move_nothing(cut, whole, a)
+      ends_move_nothing(cut, whole, b)
+      ends_move_nothing(cut, whole, c)
+    }
+  }
+}
+
+spec fn definition_without_ends(definition: Definition) -> Definition {
+  if definition is :segment(a, b) | :ray(a, b) { :line(a, b) } else { definition }
+}
+
+spec fn shape_without_ends(shape: Shape) -> Shape {
+  if shape is :curve(:straight(line, _)) { :curve(:straight(line, :endless)) } else { shape }
 }
 
 // Returns none if a parent is undefined, or if there's no such shape where the parents are now.
