@@ -33,6 +33,7 @@ None. The owner has settled the earlier ones, and the answers are among the rule
 - A segment or a ray is undefined whenever the line through its points would be. It's drawn from its first point toward its second, and an end that's on the screen has the same pixel as its point.
 - A crossing on a segment or a ray has its whole line's branches, and is undefined if it's more than 10^-12 units past an end of either curve. Its twin never stands in for it. Two that lie along one line have no crossing, even at a shared end.
 - HIDE and SHOW list 1 to 1000 ids, and make one revision for the whole class, even if ids repeat or are already as asked. If any names no object, the whole request is refused.
+- A frame over 64 bytes is malformed as soon as its length or its first byte shows that it's no HIDE or SHOW.
 - An object from ADD HIDDEN is hidden from its first revision.
 - A hidden object can be built on or edited, counts toward the 1000, and keeps its parents from being removed. Only SHOW unhides it, and hiding doesn't pass to its parents or children.
 - While REVEAL is on, that device alone also gets the hidden objects, marked as hidden. It's off after HELLO, and LOOK leaves it alone. It makes a FIGURE due, but no revision.

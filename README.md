@@ -1,6 +1,6 @@
 # Classroom Geometry Link
 
-A binary TCP server that shares one ruler-and-compass construction among graphing calculators. Devices define points, lines, circles, midpoints and crossings, and drag the free points. The server recomputes the figure and sends each device what has changed on its own screen, in whole pixels. A device asks for the next figure when it's ready, so a slow one skips straight to the latest.
+A binary TCP server that shares one ruler-and-compass construction among graphing calculators. Devices define points, lines, segments, rays, circles, midpoints and crossings, drag the free points, and hide the scaffolding. The server recomputes the figure and sends each device what has changed on its own screen, in whole pixels. A device asks for the next figure when it's ready, so a slow one skips straight to the latest.
 
 [PROTOCOL.md](PROTOCOL.md) describes the frames, and [NOTES.md](NOTES.md) has the rules and the open questions.
 
@@ -35,16 +35,21 @@ It prints `(0, 20, 95, 20)`, the pixels where the line meets the screen's edges.
 ## What's proved
 - No object depends on itself, directly or through others, or on an object that is gone.
 - An edit is done if PROTOCOL.md allows it, and refused if not, for a reason that's true of it. A refused one changes nothing.
-- An edit changes just the object that it's about, and makes the next revision. Ids count up by one, and aren't used again.
+- An edit changes just the objects that it's about, and makes the next revision. Ids count up by one, and aren't used again.
+- An object is hidden just when HIDE or ADD HIDDEN hid it, and no SHOW has listed it since.
+- Hiding or showing never changes where anything is, or whether it's defined.
 - The shared figure is always that of the present revision, and each object is computed from its parents in that same figure. Computing it never panics.
 - Everything built on an undefined object is undefined. A free point never is, and nor is the midpoint of two defined points.
 - An object comes back exactly as it was once the definitions that it's built on do, whatever else has changed. When a line, a circle or a crossing exists, and where, is only tested.
-- An update takes a device from the picture that it had to the picture of one revision. It repeats nothing that the device has, and removes only what has gone. There's an update just when the device has asked for one and is behind.
+- A segment or a ray is undefined just when the line through its points would be.
+- A crossing on a segment or a ray is either just where the whole line's would be, or undefined, and so is every point that's built on it. Which of the two it is, is only tested.
+- A segment or a ray is drawn as at most one stroke, of two pixels. An end that's on the screen shows, with the pixel that a point there would have. That its ends are its own points, and where it's cut, are only tested.
+- An update takes a device from the picture that it had to exactly the shown objects of one revision, and the hidden ones too, marked as hidden, just while its REVEAL is on. It repeats nothing that the device has, and removes only what the device has and mustn't keep. There's an update just when the device has asked for one and is behind.
 - Every pixel in an update that a connection writes is on the screen from that device's HELLO. That rests on a final clamp, so it doesn't say that the pixel is the right one.
 - Every such update's counts and length fit a FIGURE's fields, so writing it never panics.
 - A connection begins an edit only if the server wasn't shutting down when it last looked.
 
-The proofs begin at a request that has been parsed, and end at an update that's about to become bytes. They don't say that a connection passes each edit on, or that it sends each update.
+The proofs begin at a request that has been parsed, and end at an update that's about to become bytes. They don't say that a connection passes each edit, LOOK and REVEAL on, or that it sends each update.
 
 ## What's checked as it runs
 - An arc may need at most 100 chords. That's the one way that clipping can panic, and in tests no circle needs half as many.
@@ -54,6 +59,7 @@ A panic would end the connection that met it, and leave the construction whole.
 
 ## What's only tested
 - The arithmetic: where curves cross, that constructed tangents and parallels survive rounding (NOTES.md has a triangle so thin that they don't), and both sides of each tolerance and of the horizon.
+- When a crossing is past an end. Segments and rays on a grid are compared with whole numbers, and sides meet at their corners in generated triangles. NOTES.md has one so thin that they don't.
 - Which crossing is which. Two circles, and a line and a circle, are followed through generated drags. NOTES.md has the cases in which twins do trade places.
 - That a point lands on its own pixel, and that strokes follow the true curves to within a pixel.
 - The bytes of each frame, against a calculator that's written from PROTOCOL.md.
@@ -61,4 +67,4 @@ A panic would end the connection that met it, and leave the construction whole.
 - That a device that reads nothing, or sends a burst, holds nobody else up, and the time limits. These run on a simulated network and clock. slow/serial_link.stet reads the largest figure from the real build at 9600 baud.
 - Devices that edit at once, a full server, and shutdown, including that each edit that's done is answered before the GOODBYE.
 - That each request is answered, however its bytes are split among packets.
-- The largest load, which is 1000 objects, mostly moving circles, on 40 screens of 1024 by 1024. There an edit takes about 0.1 ms, and a device's figure about 3 ms.
+- The largest load, which is 1000 objects, mostly moving circles, on 40 screens of 1024 by 1024. There an edit takes about 0.1 ms, a HIDE or a SHOW of all 1000 about 0.2 ms, and a device's figure about 3 ms.
