@@ -1,7 +1,7 @@
 # Notes
 
 ## Open questions about the spec
-None. The owner has settled the earlier ones, and the answers are among the rules below.
+- Is 3 the right reason for a REDEFINE that would make a loop? The ticket lets REDEFINE name later objects, and doesn't mention those that are built on the one being redefined. Rule 1 forbids that, so it's refused, with the reason 3 that it has always had. A calculator that words reason 3 as "drawn later" needs new words.
 
 ## Rules that must always hold
 1. No object depends on itself, or on an object that is gone.
@@ -18,6 +18,8 @@ None. The owner has settled the earlier ones, and the answers are among the rule
 8. Hiding or showing never changes where anything is, or whether it's defined.
 9. After each FIGURE, my calculator has exactly that revision's shown objects, and the hidden ones too only if it asked.
 10. A crossing on a segment or ray is either just where the whole line's would be, or undefined.
+11. Where an object is, and whether it's defined, doesn't depend on the order in which the objects were drawn.
+12. When I drag a point, everything that's built on it moves in that same revision, whatever its id.
 
 ## Other rules
 - Nothing survives a restart, which begins an empty construction.
@@ -37,3 +39,5 @@ None. The owner has settled the earlier ones, and the answers are among the rule
 - An object from ADD HIDDEN is hidden from its first revision.
 - A hidden object can be built on or edited, counts toward the 1000, and keeps its parents from being removed. Only SHOW unhides it, and hiding doesn't pass to its parents or children.
 - While REVEAL is on, that device alone also gets the hidden objects, marked as hidden. It's off after HELLO, and LOOK leaves it alone. It makes a FIGURE due, but no revision.
+- REDEFINE may name any object, earlier or later, except the one that it redefines and those that are built on that one, directly or through others. Branch `03`'s point counts, and so do hidden and undefined objects. So two crossings can't each be the one that's farther from the other.
+- A FIGURE lists its items, and the ids to remove, in the order of their ids, even where an object is built on a later one.
