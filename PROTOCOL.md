@@ -38,7 +38,9 @@ A device may send many requests without waiting. DONE, REFUSED and VIEW SET come
 
 For the circle around A through B, send A, A, B. A *branch* is `01` for the first crossing, `02` for the second, or `03` and the id of a point, for the one that's farther from that point.
 
-A definition may only name objects that are earlier than the one it defines, which means that their ids are smaller. REDEFINE keeps an object's id and role, and all that is built on it.
+An object is *built on* each one that its definition names, including the point of branch `03`.
+
+REDEFINE keeps an object's id and role, whether it's hidden, and all that is built on it. The new definition may name objects that were drawn later, but it can't make a loop. So it can't name the object itself, or one that's built on it, directly or through others.
 
 ### Which crossing is which
 | Curves | First | Second |
@@ -84,7 +86,7 @@ The empty construction is revision 0, and each edit that's done makes the next. 
 |-|-|
 | 1 | The construction has 1000 objects, or every id has been used |
 | 2 | An id names no object |
-| 3 | A definition names the object itself, or a later one |
+| 3 | A definition names the object itself, or one that's built on it, directly or through others |
 | 4 | A point was given for a curve, or a curve for a point |
 | 5 | The object to move isn't a free point |
 | 6 | Another object is built on the one to remove |

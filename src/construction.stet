@@ -14,11 +14,12 @@ pub type Edit =
   | hide(IdList)
   | show(IdList)
 
-pub type Refusal = full | no_such_object | not_earlier | wrong_role | not_free | in_use
+pub type Refusal = full | no_such_object | circular | wrong_role | not_free | in_use
 
 pub type Construction {
   pub readonly revision: Size = 0,
   pub readonly definitions: Map<Id, Definition> = Map(),
+  pub readonly order: List<Id> = [],  // all the objects, each after those that it's built on
   pub readonly hidden: Set<Id> = Set(),
   // Ids are never used again, so a request from a device that is behind can't hit a newer object.
   last_id: Id = 0,
@@ -26,10 +27,20 @@ pub type Construction {
   claim @definitions.size <= max_objects
   claim every id, _ in @definitions { id <= @last_id }
   claim every id in @hidden { @definitions.has(id) }
-  // Each object is built on earlier ones, which still exist and have the roles that it needs.
-  claim every id, definition in @definitions {
-    every parent in definition.parents() { parent.id < id and provides(@definitions, parent) }
+  // Each object is built on ones that still exist, and have the roles that it needs.
+  claim every _, definition in @definitions {
+    every parent in definition.parents() { provides(@definitions, parent) }
   }
+  // The order has each object once, and after its parents.
+  claim @order.size == @definitions.size and @order.all_distinct(id => id)
+  claim every id: Id { @order.has(id) == @definitions.has(id) }
+  claim every id, definition in @definitions {
+    every parent: Id {
+      if definition.names(parent) { rank(@order, parent) < rank(@order, id) }
+    }
+  }
+
+pub spec fn rank(order: [Id], id: Id) -> Int { order.find(id) else order.size }
 
 spec fn provides(definitions: Map<Id, Definition>, parent: Parent) -> Bool {
   definitions.get(parent.id) is some(found) and found.role() == parent.role
@@ -44,7 +55,7 @@ pub proof fn nothing_depends_on_itself(construction: Construction, chain: [Id]) 
   require chain.size >= 2
   require every i in 1..chain.size { construction.is_built_on(chain[i - 1], chain[i]) }
 
-  claim chain[chain.size - 1] < chain[0]
+  claim rank(construction.order, chain[chain.size - 1]) < rank(construction.order, chain[0])
   claim construction.definitions.has(chain[chain.size - 1])
 
   if chain.size > 2 {
@@ -83,9 +94,10 @@ pub fn Construction.apply(edit self, change: Edit) -> Id fails Refusal {
 fn Construction.add(edit self, definition: Definition) -> Id fails Refusal {
   if @definitions.size >= max_objects { fail Refusal.full }
   id = @last_id.checked_add(1) else fail Refusal.full
-  @check_parents(id, definition)
+  @check_parents(definition, dependents: Set())
   @last_id = id
   @definitions[id] = definition
+  @order.push(id)
   id
 }
 
@@ -104,8 +116,10 @@ fn Construction.move(edit self, id: Id, to: Position) -> Id fails Refusal {
 // The object keeps its role, so that whatever is built on it still makes sense.
 fn Construction.redefine(edit self, id: Id, definition: Definition) -> Id fails Refusal {
   if @find(id).role() != definition.role() { fail Refusal.wrong_role }
-  @check_parents(id, definition)
+  dependents = @dependents_of(id)
+  @check_parents(definition, dependents)
   @definitions[id] = definition
+  @order = moved_to_end(@order, dependents)  // That puts them all after the new parents.
   id
 }
 
@@ -113,6 +127,7 @@ fn Construction.remove(edit self, id: Id) -> Id fails Refusal {
   if not @definitions.has(id) { fail Refusal.no_such_object }
   if @is_in_use(id) { fail Refusal.in_use }
   @definitions.swap_remove(id)
+  @order.retain(other => other != id)
   @hidden.swap_remove(id)
   id
 }
@@ -137,12 +152,29 @@ fn Construction.find(self, id: Id) -> Definition fails Refusal {
   @definitions.get(id) else fail Refusal.no_such_object
 }
 
-fn Construction.check_parents(self, id: Id, definition: Definition) fails Refusal {
+// `dependents` are those of the object that's being defined.
+fn Construction.check_parents(self, definition: Definition, dependents: Set<Id>) fails Refusal {
   for parent in definition.parents() {
     found = @find(parent.id)
-    if parent.id >= id { fail Refusal.not_earlier }
+    if dependents.has(parent.id) { fail Refusal.circular }
     if found.role() != parent.role { fail Refusal.wrong_role }
   }
+}
+
+// Returns the object itself and all that is built on it, directly or through others.
+fn Construction.dependents_of(self, id: Id) -> Set<Id> {
+  var found = Set<Id>()
+  for other in @order {
+    if other == id or @definitions[other].parents().any(parent => found.has(parent.id)) {
+      found.add(other)
+    }
+  }
+
+  found
+}
+
+fn moved_to_end(order: [Id], moved: Set<Id>) -> List<Id> {
+  order.filter(id => not moved.has(id)) + order.filter(id => moved.has(id))
 }
 
 fn Construction.is_in_use(self, id: Id) -> Bool {
@@ -157,7 +189,7 @@ pub spec fn Construction.allows(self, change: Edit) -> Bool {
     :add(definition) | :add_hidden(definition) => @has_room() and @can_build(definition)
     :move(id, _) => @definitions.get(id) is some(:free_point(_))
     :redefine(id, definition) =>
-      @keeps_role(id, definition) and @can_build(definition) and names_only_earlier(definition, id)
+      @keeps_role(id, definition) and @can_build(definition) and not @makes_loop(id, definition)
     :remove(id) => @definitions.has(id) and not @has_children(id)
     :hide(ids) | :show(ids) => every id in ids { @definitions.has(id) }
   }
@@ -223,10 +255,15 @@ spec fn Construction.keeps_role(self, id: Id, definition: Definition) -> Bool {
   }
 }
 
-spec fn names_only_earlier(definition: Definition, id: Id) -> Bool {
-  every parent: Id {
-    if definition.names(parent) { parent < id }
-  }
+spec fn Construction.makes_loop(self, id: Id, definition: Definition) -> Bool {
+  any parent: Id { definition.names(parent) and @leads_to(parent, id) }
+}
+
+// Says that `id` is `target`, or is built on it, directly or through others.
+spec fn Construction.leads_to(self, id: Id, target: Id) -> Bool {
+  decreases rank(@order, id)
+
+  id == target or any parent: Id { @is_built_on(id, parent) and @leads_to(parent, target) }
 }
 
 spec fn Construction.has_children(self, id: Id) -> Bool {
@@ -242,7 +279,7 @@ pub spec fn Construction.has_fault(self, change: Edit, fault: Refusal) -> Bool {
     (:no_such_object, :redefine(id, definition)) =>
       not @definitions.has(id) or @lacks_parent(definition)
     (:no_such_object, :hide(ids) | :show(ids)) => any id in ids { not @definitions.has(id) }
-    (:not_earlier, :redefine(id, definition)) => not names_only_earlier(definition, id)
+    (:circular, :redefine(id, definition)) => @makes_loop(id, definition)
     (:wrong_role, :add(definition) | :add_hidden(definition)) => @misuses_parent(definition)
     (:wrong_role, :redefine(id, definition)) =>
       @definitions.has(id) and (not @keeps_role(id, definition) or @misuses_parent(definition))

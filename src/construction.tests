@@ -27,14 +27,41 @@ const origin = Position { x: 0, y: 0 }
 
 test "an object can't depend on itself, directly or through others" {
   expect refusal_of(:add(:midpoint(1, 8))) == :no_such_object
-  expect refusal_of(:redefine(3, :midpoint(1, 3))) == :not_earlier
-  expect refusal_of(:redefine(1, :midpoint(2, 6))) == :not_earlier
-  expect refusal_of(:redefine(6, :crossing(4, 5, :away_from(6)))) == :not_earlier
+  expect refusal_of(:redefine(3, :midpoint(1, 3))) == :circular
+  expect refusal_of(:redefine(1, :midpoint(2, 6))) == :circular
+  expect refusal_of(:redefine(6, :crossing(4, 5, :away_from(6)))) == :circular
   expect refusal_of(:redefine(6, :crossing(4, 5, :away_from(2)))) is none
 }
 
-test "a later object is refused even where it would make no cycle" {
-  expect refusal_of(:redefine(3, :midpoint(1, 7))) == :not_earlier
+test "a later object may be named where it makes no loop" {
+  expect refusal_of(:redefine(3, :midpoint(1, 7))) is none
+  expect refusal_of(:redefine(6, :crossing(4, 5, :away_from(7)))) is none
+  curve: Definition =
+    each(:line(7, 1), :segment(1, 7), :ray(7, 7), :circle(7, 1, 2), :circle(1, 2, 7))
+  expect refusal_of(:redefine(4, curve)) is none
+}
+
+test "an earlier object makes a loop too, once it's built on the later one" {
+  var construction = sample()
+  _ = construction.apply(:redefine(1, :midpoint(7, 7)))
+  _ = construction.apply(:hide([1, 3, 4, 5]))
+  expect construction.apply(:redefine(7, :midpoint(2, each(1, 3, 6)))) fails :circular
+
+  _ = construction.apply(:redefine(1, point(0, 0)))
+  expect construction.apply(:redefine(7, :midpoint(2, 6))) == 7
+}
+
+test "two crossings can't each be the one that's farther from the other" {
+  var construction = sample()
+  _ = construction.apply(:add(:crossing(4, 5, :second)))
+  _ = construction.apply(:redefine(6, :crossing(4, 5, :away_from(8))))
+  expect construction.apply(:redefine(8, :crossing(4, 5, :away_from(6)))) fails :circular
+}
+
+test "a definition's first faulty id gives the reason, and a loop comes before a wrong role" {
+  expect refusal_of(:redefine(1, each(:midpoint(3, 99), :midpoint(4, 2)))) == :circular
+  expect refusal_of(:redefine(1, :midpoint(99, 3))) == :no_such_object
+  expect refusal_of(:redefine(3, :midpoint(4, 6))) == :wrong_role
 }
 
 test "points and curves can't stand in for each other" {

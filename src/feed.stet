@@ -137,7 +137,8 @@ fn Feed.render(self, figure: Figure) -> Map<Id, Item> {
   claim result.size <= figure.objects.size
 
   var picture = Map<Id, Item>()
-  for id, object in figure.objects {
+  for id in figure.objects.keys().sorted() {  // A FIGURE goes by id, and not as they were placed.
+    object = figure.objects[id]
     is_hidden = figure.hidden.has(id)
     if @is_revealing or not is_hidden { picture[id] = item_for(object, is_hidden, @screen, @view) }
   }

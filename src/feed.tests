@@ -55,6 +55,16 @@ test "an undefined object is told from one that's off the screen" {
   expect update.changed.get(2) == Item { kind: :line, strokes: none }
 }
 
+test "an update goes by id, even where an object is built on a later one" {
+  var construction = construction_of([point(0, 0), :midpoint(1, 1), point(4, 4)])
+  _ = construction.apply(:redefine(1, :midpoint(3, 3)))
+  var feed = Feed(small, view_from(0))
+  expect feed.next(construction).changed.keys() == [1, 2, 3]
+
+  _ = construction.apply(:hide([3, 2, 1]))
+  expect feed.next(construction).removed == [1, 2, 3]
+}
+
 type Near = i32 where -3 <= it <= 12
 type Few = u32 where 1 <= it <= 9
 

@@ -1,5 +1,5 @@
 // Works out where every object of a construction is.
-import ./construction { Construction, max_objects }
+import ./construction { Construction, max_objects, rank }
 import ./definition { Branch, Definition, Id, Kind, Role }
 import ./geometry { Curve, Line, Point }
 
@@ -61,7 +61,7 @@ pub fn solve(construction: Construction) -> Figure {
   }
 
   var objects = Map<Id, Object>()
-  ids = construction.definitions.keys().sorted()  // Parents have smaller ids.
+  ids = construction.order
   for at, id in ids {
     invariant objects.size <= at
     invariant every done: Id { objects.has(done) == ids[..at].has(done) }
@@ -76,14 +76,6 @@ pub fn solve(construction: Construction) -> Figure {
     }
 
     definition = construction.definitions.get(id) else panic("the id is one of the keys")
-    prove every parent: Id {
-      if definition.names(parent) { parent < id and construction.definitions.has(parent) }
-    }
-
-    prove every parent: Id {
-      if parent < id and ids.has(parent) { ids[..at].has(parent) }
-    }
-
     prove every parent: Id {
       if definition.names(parent) { objects.has(parent) }
     }
@@ -144,7 +136,7 @@ pub proof fn objects_return(before: Construction, after: Construction, family: S
     identical(was.objects.get(id), now.objects.get(id))
   }
 
-  decreases id
+  decreases rank(before.order, id)
 
   definition = before.definitions.get(id) else return
   match definition {
@@ -175,7 +167,7 @@ pub proof fn hiding_moves_nothing(before: Construction, after: Construction, id:
     identical(was.objects.get(id), now.objects.get(id))
   }
 
-  decreases id
+  decreases rank(before.order, id)
 
   definition = before.definitions.get(id) else return
   match definition {
@@ -209,7 +201,7 @@ pub proof fn ends_move_nothing(cut: Construction, whole: Construction, id: Id) {
     }
   }
 
-  decreases id
+  decreases rank(cut.order, id)
 
   definition = cut.definitions.get(id) else return
   match definition {

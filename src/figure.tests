@@ -356,6 +356,19 @@ test "objects are placed in order after a removal" {
   expect solve(construction).has_point(4, 2, 1)
 }
 
+test "an object that's built on later ones is placed after them, and so are its children" {
+  var construction = helpers.construction_of([
+    free(0, 0),
+    free(30, 0),
+    :midpoint(1, 2),
+    free(-20, 10),
+    free(-20, 30),
+  ])
+  _ = construction.apply(:redefine(1, :midpoint(4, 5)))
+  expect solve(construction).has_point(3, 5, 10)
+  expect construction.drag(5, 0, 30).has_point(3, 10, 10)
+}
+
 test "a crossing beyond the horizon has vanished" {
   var construction = helpers.construction_of([
     free(0, 0),

@@ -17,7 +17,7 @@ pub table Goodbye | code: u8 {
 table refusal_code(refusal: Refusal) -> u8 {
   :full           => 1
   :no_such_object => 2
-  :not_earlier    => 3
+  :circular       => 3
   :wrong_role     => 4
   :not_free       => 5
   :in_use         => 6
