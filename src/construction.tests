@@ -64,6 +64,35 @@ test "a definition's first faulty id gives the reason, and a loop comes before a
   expect refusal_of(:redefine(3, :midpoint(4, 6))) == :wrong_role
 }
 
+type Few = u32 where 1 <= it <= 6
+
+// The model follows every path of parents, and knows nothing of the construction's order.
+fn reaches(parents: Map<Id, (Id, Id)>, from: Id, to: Id) -> Bool {
+  if from == to { return true }
+  (a, b) = parents.get(from) else return false
+  reaches(parents, a, to) or reaches(parents, b, to)
+}
+
+test "a point can be tied to any others but those that lead back to it" (
+  ties: List<(Few, (Few, Few)?)>,
+) {
+  var construction = construction_of(List.filled(6, point(0, 0))), parents = Map<Id, (Id, Id)>()
+  for (id, tie) in ties {
+    (a, b) = tie else {
+      _ = construction.apply(:redefine(id, point(0, 0)))
+      parents.swap_remove(id)
+      continue
+    }
+
+    if reaches(parents, a, id) or reaches(parents, b, id) {
+      expect construction.apply(:redefine(id, :midpoint(a, b))) fails :circular
+    } else {
+      expect construction.apply(:redefine(id, :midpoint(a, b))) == id
+      parents[id] = (a, b)
+    }
+  }
+}
+
 test "points and curves can't stand in for each other" {
   expect refusal_of(:add(each(:midpoint(1, 4), :line(5, 1), :circle(1, 2, 4)))) == :wrong_role
   expect refusal_of(:add(each(:segment(1, 4), :ray(5, 1)))) == :wrong_role

@@ -369,6 +369,45 @@ test "an object that's built on later ones is placed after them, and so are its 
   expect construction.drag(5, 0, 30).has_point(3, 10, 10)
 }
 
+// Each object is first drawn as a stand-in, in the order of `turns`, and then redefined.
+test "a figure is the same in whatever order its objects were drawn" (turns: [u8; 9]) {
+  in_order = List.filled_by(9, i => Id(i + 1))
+  expected = figure_of(one_of_each(in_order))
+  expect expected.undefined() == []
+
+  // The stand-ins for curves are built on a spare point, which takes id 1.
+  drawn = List.filled_by(9, i => i).sorted_by(i => turns[i])
+  var construction = helpers.construction_of([free(0, 0)]), ids = copy in_order
+  for i in drawn {
+    is_point = one_of_each(in_order)[i].role() is :point
+    ids[i] = construction.apply(:add(if is_point { free(0, 0) } else { :line(1, 1) }))
+  }
+
+  for i in drawn {
+    _ = construction.apply(:redefine(ids[i], one_of_each(ids)[i]))
+  }
+
+  figure = solve(construction)
+  for i, id in ids {
+    expect figure.objects.get(id) == expected.objects.get(in_order[i])
+  }
+}
+
+// An object of each kind, where `ids` has the id of each in turn.
+fn one_of_each(ids: [Id]) -> List<Definition> {
+  [
+    free(0, 0),
+    free(70, 30),
+    :midpoint(ids[0], ids[1]),
+    :circle(ids[2], ids[0], ids[1]),
+    :ray(ids[0], ids[1]),
+    :crossing(ids[4], ids[3], :away_from(ids[0])),
+    :line(ids[5], ids[2]),
+    :crossing(ids[3], ids[6], :second),
+    :segment(ids[7], ids[5]),
+  ]
+}
+
 test "a crossing beyond the horizon has vanished" {
   var construction = helpers.construction_of([
     free(0, 0),
