@@ -137,8 +137,9 @@ fn Feed.render(self, figure: Figure) -> Map<Id, Item> {
   claim result.size <= figure.objects.size
 
   var picture = Map<Id, Item>()
-  for id in figure.objects.keys().sorted() {  // A FIGURE goes by id, and not as they were placed.
-    object = figure.objects[id]
+  entries = figure.objects.entry_list().sorted_by(entry => entry.key)  // A FIGURE goes by id.
+  for entry in entries {
+    (id, object) = (entry.key, entry.value)
     is_hidden = figure.hidden.has(id)
     if @is_revealing or not is_hidden { picture[id] = item_for(object, is_hidden, @screen, @view) }
   }
