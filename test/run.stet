@@ -1,6 +1,6 @@
 // Runs the built server at its largest: 1000 objects that nearly all move with one point, and a
-// class of 40 devices with the largest screens. Then it hides them all. PROGRAM is its path, and
-// PORT is a free port.
+// class of 40 devices with the largest screens. Then it builds them on a later point, and hides
+// them all. PROGRAM is its path, and PORT is a free port.
 import exec
 import net
 import settings
@@ -12,6 +12,7 @@ const class_size = 40
 const object_count = 1000
 const drags_each = 20
 const burst_size = 5000
+const tying_rounds = 500
 const hiding_rounds = 500
 const shutdown_goodbye: [u8; 6] = [0, 0, 0, 2, 0x80, 4]
 
@@ -74,6 +75,18 @@ fn largest_construction() -> List<u8> {
   frames
 }
 
+// Nearly everything is built on point 2. This ties it to the last free point, drags that, and puts
+// both back, many times over.
+fn Device.tie_to_a_later_point(edit self) {
+  round = [
+    calculator.redefine(2, calculator.add_midpoint(993, 993)),
+    calculator.move(993, 450, 0),
+    calculator.redefine(2, calculator.add_point(499, 0)),
+    calculator.move(993, 10, 9),
+  ]
+  @submit(List.filled(tying_rounds, round.join([])).join([]), round.size * tying_rounds)
+}
+
 // Hides all the objects and shows them again, many times over, and ends with them hidden.
 fn Device.hide_everything(edit self) {
   ids = List.filled_by(object_count, i => i + 1)
@@ -121,6 +134,11 @@ fn main() {
   if sleeper.state.figures_received != 2 { panic("a device that slept got more than one change") }
   if sleeper.state.items.size != object_count { panic("objects are missing") }
   if pupils.any(pupil => pupil.state.items != sleeper.state.items) { panic("the screens differ") }
+
+  timed("a burst of REDEFINEs and drags", () => teacher.tie_to_a_later_point())
+  revision += 4 * tying_rounds
+  teacher.catch_up(revision)
+  if teacher.state.items != sleeper.state.items { panic("the figure didn't return") }
 
   timed("a burst of the longest HIDEs and SHOWs", () => teacher.hide_everything())
   revision += 2 * hiding_rounds
