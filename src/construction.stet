@@ -117,7 +117,18 @@ fn Construction.move(edit self, id: Id, to: Position) -> Id fails Refusal {
 fn Construction.redefine(edit self, id: Id, definition: Definition) -> Id fails Refusal {
   if @find(id).role() != definition.role() { fail Refusal.wrong_role }
   dependents = @dependents_of(id)
+  prove dependents.has(id)
+  prove every child, existing in @definitions {
+    every parent: Id {
+      if existing.names(parent) and dependents.has(parent) { dependents.has(child) }
+    }
+  }
+
   @check_parents(definition, dependents)
+  prove every parent: Id {
+    if definition.names(parent) { @order.has(parent) and not dependents.has(parent) }
+  }
+
   @definitions[id] = definition
   @order = moved_to_end(@order, dependents)  // That puts them all after the new parents.
   id
@@ -154,6 +165,21 @@ fn Construction.find(self, id: Id) -> Definition fails Refusal {
 
 // `dependents` are those of the object that's being defined.
 fn Construction.check_parents(self, definition: Definition, dependents: Set<Id>) fails Refusal {
+  spec names_a_dependent = any id: Id { definition.names(id) and dependents.has(id) }
+  claim succeeds == (@can_build(definition) and not names_a_dependent)
+  claim if succeeds {
+    every parent in definition.parents() { provides(@definitions, parent) }
+  }
+
+  claim if fails refusal {
+    match refusal {
+      :no_such_object => @lacks_parent(definition)
+      :circular => names_a_dependent
+      :wrong_role => @misuses_parent(definition)
+      else => false
+    }
+  }
+
   for parent in definition.parents() {
     found = @find(parent.id)
     if dependents.has(parent.id) { fail Refusal.circular }
@@ -163,8 +189,21 @@ fn Construction.check_parents(self, definition: Definition, dependents: Set<Id>)
 
 // Returns the object itself and all that is built on it, directly or through others.
 fn Construction.dependents_of(self, id: Id) -> Set<Id> {
+  claim every other: Id {
+    result.has(other) == (@definitions.has(other) and @leads_to(other, id))
+  }
+
   var found = Set<Id>()
-  for other in @order {
+  for at, other in @order {
+    invariant every done: Id {
+      found.has(done) == (rank(@order, done) < at and @leads_to(done, id))
+    }
+
+    prove rank(@order, other) == at
+    prove every parent: Id {
+      if @is_built_on(other, parent) { found.has(parent) == @leads_to(parent, id) }
+    }
+
     if other == id or @definitions[other].parents().any(parent => found.has(parent.id)) {
       found.add(other)
     }
@@ -174,7 +213,35 @@ fn Construction.dependents_of(self, id: Id) -> Set<Id> {
 }
 
 fn moved_to_end(order: [Id], moved: Set<Id>) -> List<Id> {
+  claim is_permutation(result, order)
+  claim every a in order {
+    every b in moved {
+      if not moved.has(a) { rank(result, a) < rank(result, b) }
+    }
+  }
+
+  // Any other two keep their order.
+  claim every a: Id {
+    every b: Id {
+      if rank(order, a) < rank(order, b) and order.has(b) and (moved.has(b) or not moved.has(a)) {
+        rank(result, a) < rank(result, b)
+      }
+    }
+  } by {
+    filter_keeps_order(order, id => not moved.has(id), a, b)
+    filter_keeps_order(order, id => moved.has(id), a, b)
+  }
+
+  proof permutation_partition(order, id => not moved.has(id), id => moved.has(id))
   order.filter(id => not moved.has(id)) + order.filter(id => moved.has(id))
+}
+
+proof fn filter_keeps_order(order: [Id], keeps: fn(Id) -> Bool, a: Id, b: Id) {
+  claim if rank(order, a) < rank(order, b) and keeps(a) {
+    rank(order.filter(keeps), a) < rank(order.filter(keeps), b)
+  }
+
+  if order.size > 0 { filter_keeps_order(order[..order.size - 1], keeps, a, b) }
 }
 
 fn Construction.is_in_use(self, id: Id) -> Bool {

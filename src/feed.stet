@@ -138,7 +138,12 @@ fn Feed.render(self, figure: Figure) -> Map<Id, Item> {
 
   var picture = Map<Id, Item>()
   entries = figure.objects.entry_list().sorted_by(entry => entry.key)  // A FIGURE goes by id.
-  for entry in entries {
+  prove every entry in entries { identical(figure.objects.get(entry.key), some(entry.value)) }
+  prove every id, _ in figure.objects { entries.any(entry => entry.key == id) }
+  for at, entry in entries {
+    invariant every id, item in picture { @should_have(item, figure, id) }
+    invariant every done in entries[..at] { @should_have(picture.get(done.key), figure, done.key) }
+
     (id, object) = (entry.key, entry.value)
     is_hidden = figure.hidden.has(id)
     if @is_revealing or not is_hidden { picture[id] = item_for(object, is_hidden, @screen, @view) }
