@@ -188,6 +188,86 @@ pub proof fn hiding_moves_nothing(before: Construction, after: Construction, id:
   }
 }
 
+// If two constructions have the same objects under different ids, then each is in the same place
+// in both, or undefined in both. So it doesn't matter in what order they were drawn or redefined.
+// `new_ids` has the id in `redrawn` of the object, and of all that it's built on.
+pub proof fn drawing_order_moves_nothing(
+  drawn: Construction,
+  redrawn: Construction,
+  new_ids: Map<Id, Id>,
+  id: Id,
+) {
+  require new_ids.has(id)
+  require every member, new_id in new_ids {
+    drawn.definitions.get(member) is some(definition)
+      and redrawn.definitions.get(new_id) is some(other)
+      and is_renumbered(definition, other, new_ids)
+  }
+
+  claim if solve(drawn) returns was and solve(redrawn) returns now {
+    identical(was.objects.get(id), now.objects.get(new_ids[id]))
+  }
+
+  decreases rank(drawn.order, id)
+
+  definition = drawn.definitions.get(id) else return
+  match definition {
+    :free_point(_) => {}
+    :midpoint(a, b)
+        | :line(a, b)
+        | :segment(a, b)
+        | :ray(a, b)
+        | :crossing(a, b, :first | :second) => {
+      drawing_order_moves_nothing(drawn, redrawn, new_ids, a)
+      drawing_order_moves_nothing(drawn, redrawn, new_ids, b)
+    }
+    :circle(a, b, c) | :crossing(a, b, :away_from(c)) => {
+      drawing_order_moves_nothing(drawn, redrawn, new_ids, a)
+      drawing_order_moves_nothing(drawn, redrawn, new_ids, b)
+      drawing_order_moves_nothing(drawn, redrawn, new_ids, c)
+    }
+  }
+
+  other = redrawn.definitions.get(new_ids[id]) else return
+  if solve(drawn) returns was and solve(redrawn) returns now {
+    prove is_placed(was.objects, id, definition) and is_placed(now.objects, new_ids[id], other)
+    place_ignores_ids(definition, was.objects, other, now.objects, new_ids)
+  }
+}
+
+proof fn place_ignores_ids(
+  one: Definition,
+  was: Map<Id, Object>,
+  other: Definition,
+  now: Map<Id, Object>,
+  new_ids: Map<Id, Id>,
+) {
+  require is_renumbered(one, other, new_ids) and can_place(one, was) and can_place(other, now)
+  require every parent, new_id in new_ids {
+    if one.names(parent) { identical(was.get(parent), now.get(new_id)) }
+  }
+
+  claim one.kind() == other.kind()
+  claim identical(place(one, was), place(other, now)) by { cases one }
+}
+
+spec fn is_renumbered(one: Definition, other: Definition, new_ids: Map<Id, Id>) -> Bool {
+  match (one, other) {
+    (:free_point(here), :free_point(there)) => here == there
+    (:midpoint(a, b), :midpoint(x, y))
+      | (:line(a, b), :line(x, y))
+      | (:segment(a, b), :segment(x, y))
+      | (:ray(a, b), :ray(x, y))
+      | (:crossing(a, b, :first), :crossing(x, y, :first))
+      | (:crossing(a, b, :second), :crossing(x, y, :second)) =>
+        new_ids.get(a) == x and new_ids.get(b) == y
+    (:circle(a, b, c), :circle(x, y, z))
+      | (:crossing(a, b, :away_from(c)), :crossing(x, y, :away_from(z))) =>
+        new_ids.get(a) == x and new_ids.get(b) == y and new_ids.get(c) == z
+    else => false
+  }
+}
+
 // If `whole` is `cut` with a line for each segment and ray, then whatever is defined in `cut` is
 // defined in `whole`, and in the same place. So an end can make a crossing vanish, but never move.
 pub proof fn ends_move_nothing(cut: Construction, whole: Construction, id: Id) {
