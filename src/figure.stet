@@ -155,6 +155,10 @@ pub proof fn objects_return(before: Construction, after: Construction, family: S
       objects_return(before, after, family, c)
     }
   }
+
+  if solve(before) returns was and solve(after) returns now {
+    prove is_placed(was.objects, id, definition) and is_placed(now.objects, id, definition)
+  }
 }
 
 // The objects' places follow from their definitions alone, whichever of them are hidden.
@@ -299,6 +303,11 @@ pub proof fn ends_move_nothing(cut: Construction, whole: Construction, id: Id) {
       ends_move_nothing(cut, whole, b)
       ends_move_nothing(cut, whole, c)
     }
+  }
+
+  if solve(cut) returns part and solve(whole) returns all {
+    prove is_placed(part.objects, id, definition)
+    prove is_placed(all.objects, id, definition_without_ends(definition))
   }
 }
 
