@@ -1,6 +1,6 @@
 # Classroom Geometry Link
 
-A binary TCP server that shares one ruler-and-compass construction among graphing calculators. Devices define points, lines, segments, rays, circles, midpoints and crossings, drag the free points, and hide the scaffolding. The server recomputes the figure and sends each device what has changed on its own screen, in whole pixels. A device asks for the next figure when it's ready, so a slow one skips straight to the latest.
+A binary TCP server that shares one ruler-and-compass construction among graphing calculators. Devices define points, lines, segments, rays, circles, midpoints and crossings, drag the free points, redefine an object on earlier or later ones, and hide the scaffolding. The server recomputes the figure and sends each device what has changed on its own screen, in whole pixels. A device asks for the next figure when it's ready, so a slow one skips straight to the latest.
 
 [PROTOCOL.md](PROTOCOL.md) describes the frames, and [NOTES.md](NOTES.md) has the rules and the open questions.
 
@@ -34,11 +34,12 @@ It prints `(0, 20, 95, 20)`, the pixels where the line meets the screen's edges.
 
 ## What's proved
 - No object depends on itself, directly or through others, or on an object that is gone.
-- An edit is done if PROTOCOL.md allows it, and refused if not, for a reason that's true of it. A refused one changes nothing.
+- An edit is done if PROTOCOL.md allows it, and refused if not, for a reason that's true of it. A refused one changes nothing. So a REDEFINE is refused if it would make a loop, and never just for naming a later object.
 - An edit changes just the objects that it's about, and makes the next revision. Ids count up by one, and aren't used again.
 - An object is hidden just when HIDE or ADD HIDDEN hid it, and no SHOW has listed it since.
 - Hiding or showing never changes where anything is, or whether it's defined.
-- The shared figure is always that of the present revision, and each object is computed from its parents in that same figure. Computing it never panics.
+- The shared figure is always that of the present revision, and each object is computed from its parents in that same figure. So a drag moves all that is built on the point in one revision, whatever their ids. Computing it never panics.
+- Where an object is, and whether it's defined, doesn't depend on the ids, or on the order in which the objects were drawn or redefined.
 - Everything built on an undefined object is undefined. A free point never is, and nor is the midpoint of two defined points.
 - An object comes back exactly as it was once the definitions that it's built on do, whatever else has changed. When a line, a circle or a crossing exists, and where, is only tested.
 - A segment or a ray is undefined just when the line through its points would be.
@@ -62,9 +63,10 @@ A panic would end the connection that met it, and leave the construction whole.
 - When a crossing is past an end. Segments and rays on a grid are compared with whole numbers, and sides meet at their corners in generated triangles. NOTES.md has one so thin that they don't.
 - Which crossing is which. Two circles, and a line and a circle, are followed through generated drags. NOTES.md has the cases in which twins do trade places.
 - That a point lands on its own pixel, and that strokes follow the true curves to within a pixel.
-- The bytes of each frame, against a calculator that's written from PROTOCOL.md.
+- The bytes of each frame, against a calculator that's written from PROTOCOL.md, and that a FIGURE goes in the order of the ids.
+- Which reason is given for a REDEFINE that has several faults.
 - Who is sent what, and when. Generated lessons with every kind of request are compared with a model, which shows that each edit wakes the devices that wait.
 - That a device that reads nothing, or sends a burst, holds nobody else up, and the time limits. These run on a simulated network and clock. slow/serial_link.stet reads the largest figure from the real build at 9600 baud.
 - Devices that edit at once, a full server, and shutdown, including that each edit that's done is answered before the GOODBYE.
 - That each request is answered, however its bytes are split among packets.
-- The largest load, which is 1000 objects, mostly moving circles, on 40 screens of 1024 by 1024. There an edit takes about 0.1 ms, a HIDE or a SHOW of all 1000 about 0.2 ms, and a device's figure about 3 ms.
+- The largest load, which is 1000 objects, mostly moving circles, on 40 screens of 1024 by 1024. There a drag takes about 0.1 ms, a REDEFINE about 0.15 ms, a HIDE or a SHOW of all 1000 about 0.2 ms, and a device's figure about 3 ms.
