@@ -38,19 +38,23 @@ It prints `(0, 20, 95, 20)`, the pixels where the line meets the screen's edges.
 - An edit changes just the objects that it's about, and makes the next revision. Ids count up by one, and aren't used again.
 - An object is hidden just when HIDE or ADD HIDDEN hid it, and no SHOW has listed it since.
 - Hiding or showing never changes where anything is, or whether it's defined.
-- The shared figure is always that of the present revision, and each object is computed from its parents in that same figure. So a drag moves all that is built on the point in one revision, whatever their ids. Computing it never panics.
+- The shared figure is always that of the present revision, and each object is computed from its parents in that same figure. So a drag recomputes all that is built on the point in one revision, whatever their ids. Computing a figure never panics.
 - Where an object is, and whether it's defined, doesn't depend on the ids, or on the order in which the objects were drawn or redefined.
 - Everything built on an undefined object is undefined. A free point never is, and nor is the midpoint of two defined points.
-- An object comes back exactly as it was once the definitions that it's built on do, whatever else has changed. When a line, a circle or a crossing exists, and where, is only tested.
+- An object comes back exactly as it was once the definitions that it's built on do, whatever else has changed.
 - A segment or a ray is undefined just when the line through its points would be.
-- A crossing on a segment or a ray is either just where the whole line's would be, or undefined, and so is every point that's built on it. Which of the two it is, is only tested.
-- A segment or a ray is drawn as at most one stroke, of two pixels. An end that's on the screen shows, with the pixel that a point there would have. That its ends are its own points, and where it's cut, are only tested.
-- An update takes a device from the picture that it had to exactly the shown objects of one revision, and the hidden ones too, marked as hidden, just while its REVEAL is on. It repeats nothing that the device has, and removes only what the device has and mustn't keep. There's an update just when the device has asked for one and is behind.
-- Every pixel in an update that a connection writes is on the screen from that device's HELLO. That rests on a final clamp, so it doesn't say that the pixel is the right one.
-- Every such update's counts and length fit a FIGURE's fields, so writing it never panics.
-- A connection begins an edit only if the server wasn't shutting down when it last looked.
+- A crossing on a segment or a ray is either just where the whole line's would be, or undefined, and so is every point that's built on it.
+- A segment or a ray is drawn as at most one stroke, of two pixels. An end that's on the screen shows, with the pixel that a point there would have. That the ends are the points named in its definition is only tested.
+- A FIGURE leaves a device with exactly the shown objects of one revision. While its REVEAL is on, it has the hidden ones too, marked as hidden.
+- A FIGURE repeats nothing that the device has, and removes only what the device has and mustn't keep.
+- A FIGURE is due just when the device has asked for one, and has yet to see the latest revision, LOOK or REVEAL.
+- Every pixel in a FIGURE is on the screen that the device gave in its HELLO.
+- Every FIGURE's counts and length fit its fields, so writing it never panics.
+- A connection begins no edit if its last check found the server shutting down. That it checks before each edit is only tested.
 
-The proofs begin at a request that has been parsed, and end at an update that's about to become bytes. They don't say that a connection passes each edit, LOOK and REVEAL on, or that it sends each update.
+The proofs leave two things to the tests:
+- **That the picture is right.** They don't say where any object is, even a free point or a midpoint, or when a line, a circle or a crossing exists. Nor do they say that an object in view is drawn, or on the right pixels. [REVIEWS.md](REVIEWS.md) has long constructions that come out wrong.
+- **Reading and sending.** They begin at a request that has been parsed, and end at a FIGURE that's about to become bytes. They don't say that a connection acts on each request, or that it sends each FIGURE that's due.
 
 ## What's checked as it runs
 - An arc may need at most 100 chords. That's the one way that clipping can panic, and in tests no circle needs half as many.
