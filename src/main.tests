@@ -2,7 +2,9 @@
 import tasks
 import server/scenarios { checkpoint, close, run_command, send_sigterm, wait, write_bytes }
 import /test/support/calculator { Calculator }
+import ./definition { Definition }
 import ./helpers { frame, hex }
+import ./long_figures
 
 // The screen is 96 by 64, its top left pixel is at (-48, 32), and each pixel is one unit.
 const hello = "01 47454f31 0060 0040 ffffffd0 00000020 00000001"
@@ -631,6 +633,69 @@ test "if two devices tie two points to each other at once, just one of them does
     replies = simulate(only: [], () => tasks.map(requests, ((who, bytes)) => send(who, bytes)))
     expect replies == [frame("81 0000000000000003 00000001"), frame("82 03")]
       or replies == [frame("82 03"), frame("81 0000000000000003 00000002")]
+  })
+}
+
+// This one's screen is 320 by 240, with the plane's origin in the middle, and pixels of 100 units.
+fn Pupil.zoomed_out(name: Str) -> Pupil {
+  var pupil = Pupil(name, 320, 240)
+  pupil.send([calculator.look(-16_000, 12_000, 100)])
+  pupil
+}
+
+fn Pupil.construct(edit self, definitions: [Definition]) {
+  @draw(definitions.map(definition => helpers.edit_frame(:add(definition))))
+}
+
+fn Pupil.expect_there_or_undefined(self, id: Int, pixel: calculator.Pixel) {
+  expect (@strokes_of(id) else [[pixel]]) == [[pixel]]
+}
+
+test "a grid has six whole rings, and each later point is right or undefined" with scenarios {
+  with_server(() => {
+    var ann = Pupil.zoomed_out("ann"), bob = Pupil("bob")
+    ann.construct(long_figures.grid(1000, 100))
+    expect ann.device.items.size == 809 and ann.device.undefined().all(id => id > 377)
+    expect ann.device.pixel_of(5) == (164, 111) and ann.device.pixel_of(376) == (220, 114)
+    for (id, x, y) in [(595, 121, 185), (598, 127, 193), (616, 187, 187), (808, 250, 111)] {
+      ann.expect_there_or_undefined(id, (x, y))
+    }
+
+    before = ann.device.items
+    ann.draw([calculator.move(2, 1000, 101)])
+    expect ann.device.pixel_of(376) == (220, 114)
+    ann.expect_there_or_undefined(589, (109, 169))
+
+    ann.draw([calculator.move(2, 1000, 100)])
+    bob.draw([])
+    expect ann.device.items == before and bob.device.undefined() == ann.device.undefined()
+  })
+}
+
+test "a compass that's stepped around a circle is right or undefined, and returns" with scenarios {
+  with_server(() => {
+    var ann = Pupil.centered("ann")
+    ann.construct(long_figures.stepped_compass(28, 0, 110) + [:line(7, 135)])
+    for id in 7..=225 by 2 {
+      pixel = (34, if id % 4 == 3 { 8 } else { 56 })
+      ann.expect_there_or_undefined(id, pixel)
+    }
+
+    expect ann.device.undefined().all(id => id > 145) and ann.strokes_of(226) is none
+
+    ann.draw([calculator.redefine(223, calculator.add_point(0, 28))])
+    expect ann.strokes_of(224) is not none and ann.device.pixel_of(225) == (20, 32)
+  })
+}
+
+test "all 1000 objects of a strip of triangles are defined" with scenarios {
+  with_server(() => {
+    var ann = Pupil.zoomed_out("ann")
+    ann.construct(long_figures.strip(40, 10))
+    expect ann.device.undefined() == [] and ann.device.pixel_of(999) == (189, 21)
+
+    ann.draw([calculator.move(2, -30, 20)])
+    expect ann.device.undefined() == [] and ann.device.pixel_of(999) == (79, 160)
   })
 }
 
