@@ -11,7 +11,10 @@ pub type TrueShape =
   | circle(center: Place, radius: Exact)
 
 // Objects are added with their parents first, and their ids count up from 1.
-pub type TrueFigure { pub readonly definitions: List<Definition> = [], shapes: List<TrueShape?> = [] }
+pub type TrueFigure {
+  pub readonly definitions: List<Definition> = [],
+  shapes: List<TrueShape?> = [],
+}
 
 pub fn TrueFigure.new(definitions: [Definition]) -> TrueFigure {
   var figure = TrueFigure {}
