@@ -53,7 +53,12 @@ Branch `03` is for curves that share a known point, as when P is reflected by tw
 
 A crossing with a segment or a ray is worked out as for its whole line, with the same branches. It's then undefined if that place is more than 10^-12 units past an end of either curve, and its twin never stands in for it. Two that lie along one line have no crossing, even at a shared end.
 
-An object is *undefined* while it's a crossing of curves that don't meet or that are the same curve, a line, segment or ray through coinciding points, a circle with no radius, or built on anything undefined. It keeps its id and definition, and returns as soon as it can.
+An object is *undefined* while it's a crossing of curves that don't meet or that are the same curve, a line, segment or ray through coinciding points, a circle with no radius, one that the server can't place reliably, or built on anything undefined. It keeps its id and definition, and returns as soon as it can.
+
+### The limit on long constructions
+Some constructions magnify the server's tiny rounding errors at every step. An object is only drawn while the server can place it to within a hundredth of a pixel, however far a device zooms in, and wherever it looks. The server also has to be able to tell whether curves touch, whether a crossing is past an end, and which crossing is the farther.
+
+Otherwise the object is undefined, just like a vanished crossing, and so is all that's built on it. It returns as soon as it can be placed. That's the same on every device, whatever its view, and doesn't depend on ids or on earlier drags. Length alone is no reason to be undefined. [README.md](README.md#long-constructions) has examples.
 
 ### Hiding
 HIDE and SHOW are edits for the whole class. Each makes exactly one revision, and its DONE has the first id listed. Ids may repeat, or already be as asked. If any names no object, the whole request is refused. ADD HIDDEN is like ADD, but its object is hidden from its first revision.

@@ -32,6 +32,16 @@ print(struct.unpack(">4H", ask("B", 6)[-8:]))   # NEXT
 
 It prints `(0, 20, 95, 20)`, the pixels where the line meets the screen's edges.
 
+## Long constructions
+The server works to about 31 digits, which is plenty for an ordinary lesson. But as on paper, some constructions magnify the smallest slip at every step. **An object that the server can't place reliably is undefined,** like a vanished crossing, and so is all that's built on it. It's missing from every calculator alike, and returns as soon as it can be placed. What is drawn is right to a hundredth of a pixel, before it's rounded to whole pixels.
+
+It's the magnifying that counts, and not the length:
+- A strip of 1000 objects, with each triangle built on the last, is all there.
+- A triangular grid that's extended from its own edge, ring by ring, gets six whole rings.
+- A compass that doubles its angle around a circle at each step gets about 65 to 90 steps, and the most on a small circle.
+
+A point where curves just touch, or that's right at a segment's end, goes sooner than its neighbors. To bring objects back, build them from points nearer the start of the construction, or redefine a point along the way as a free one.
+
 ## What's proved
 - No object depends on itself, directly or through others, or on an object that is gone.
 - An edit is done if PROTOCOL.md allows it, and refused if not, for a reason that's true of it. A refused one changes nothing. So a REDEFINE is refused if it would make a loop, and never just for naming a later object.
@@ -53,7 +63,7 @@ It prints `(0, 20, 95, 20)`, the pixels where the line meets the screen's edges.
 - A connection begins no edit if its last check found the server shutting down. That it checks before each edit is only tested.
 
 The proofs leave two things to the tests:
-- **That the picture is right.** They don't say where any object is, even a free point or a midpoint, or when a line, a circle or a crossing exists. Nor do they say that an object in view is drawn, or on the right pixels. [REVIEWS.md](REVIEWS.md) has long constructions that come out wrong.
+- **That the picture is right.** They don't say where any object is, even a free point or a midpoint, or when a line, a circle or a crossing exists. Nor do they say that an object in view is drawn, or on the right pixels.
 - **Reading and sending.** They begin at a request that has been parsed, and end at a FIGURE that's about to become bytes. They don't say that a connection acts on each request, or that it sends each FIGURE that's due.
 
 ## What's checked as it runs
@@ -64,6 +74,7 @@ A panic would end the connection that met it, and leave the construction whole.
 
 ## What's only tested
 - The arithmetic: where curves cross, that constructed tangents and parallels survive rounding (NOTES.md has a triangle so thin that they don't), and both sides of each tolerance and of the horizon.
+- That each object is where it belongs or undefined, and that short constructions lose nothing. Generated ones are compared with a model that has 115 decimal places. The server's measure of its own rounding is a cautious estimate, and not a strict bound (src/drift.stet).
 - When a crossing is past an end. Segments and rays on a grid are compared with whole numbers, and sides meet at their corners in generated triangles. NOTES.md has one so thin that they don't.
 - Which crossing is which. Two circles, and a line and a circle, are followed through generated drags. NOTES.md has the cases in which twins do trade places.
 - That a point lands on its own pixel, and that strokes follow the true curves to within a pixel.

@@ -319,7 +319,8 @@ spec fn shape_without_ends(shape: Shape) -> Shape {
   if shape is :curve(:straight(line, _)) { :curve(:straight(line, :endless)) } else { shape }
 }
 
-// Returns none if a parent is undefined, or if there's no such shape where the parents are now.
+// Returns none if a parent is undefined, if there's no such shape where the parents are now, or if
+// it can't be placed reliably. A midpoint is as reliable as its parents.
 fn place(definition: Definition, objects: Map<Id, Object>) -> Shape? {
   proved require can_place(definition, objects)
 
@@ -353,12 +354,12 @@ fn place_crossing(a: Id, b: Id, branch: Branch, objects: Map<Id, Object>) -> Poi
   chosen = match branch {
     :first => both.first
     :second => both.second
-    :away_from(other) => both.farther_from(try point(objects, other))
+    :away_from(other) => try both.farther_from(try point(objects, other))
   }
 
   // The branch is chosen before the ends are looked at, so that its twin can't stand in for it.
   if one.stops_short_of(chosen) or another.stops_short_of(chosen) { return none }
-  if chosen.largest_coordinate() <= horizon { chosen } else { none }
+  if chosen.largest_coordinate() <= horizon and chosen.is_reliable() { chosen } else { none }
 }
 
 fn line_through(from: Id, to: Id, objects: Map<Id, Object>) -> Line? {

@@ -1,13 +1,22 @@
 // Points, lines and circles on the plane, and where they cross.
+//
+// Nothing here guesses. If rounding may have changed whether something exists, or which of two
+// places it's at, the answer is none.
 import ./real { Real }
 
-// The distance that counts as nothing. It's far more than rounding does, so that a tangent or a
-// parallel that was constructed stays one while it's dragged, and far less than anyone can see.
-// NOTES.md has a figure for which it's too wide.
+// The distance that counts as nothing. It's far more than rounding does in an ordinary lesson, so
+// that a tangent or a parallel that was constructed stays one while it's dragged, and far less than
+// anyone can see. NOTES.md has a figure for which it's too wide.
 const slack = 1e-12
 
 // The same for the angle between two lines, in radians.
 const parallel_angle = 1e-18
+
+// How many units an object may be from where it belongs. A pixel is at least one unit wide.
+const max_doubt = 0.01
+
+// No coordinate on a screen is larger than this, counted in that screen's pixels.
+const view_reach = 2.2e9
 
 pub data Point { x: Real, y: Real }
 
@@ -43,6 +52,10 @@ fn Point.turned_left(self) -> Point { Point { x: @y.negated(), y: @x } }
 
 pub fn Point.largest_coordinate(self) -> F64 { max(@x.to_float().abs(), @y.to_float().abs()) }
 
+fn Point.doubt(self) -> F64 { @x.doubt() + @y.doubt() }
+
+pub fn Point.is_reliable(self) -> Bool { @doubt() <= max_doubt }
+
 pub fn distance(a: Point, b: Point) -> Real {
   step = a.minus(b)
   step.dot(step).sqrt()
@@ -52,17 +65,23 @@ pub fn midpoint(a: Point, b: Point) -> Point {
   Point { x: a.x.plus(b.x).half(), y: a.y.plus(b.y).half() }
 }
 
-// Returns none if the points coincide.
+// Returns none if the points coincide, or don't fix the line reliably.
 pub fn line(from: Point, to: Point) -> Line? {
   length = distance(from, to)
-  if length.to_float() <= slack { return none }
-  Line { origin: from, direction: to.minus(from).over(length) }
+  if length.least() <= slack { return none }
+  found = Line { origin: from, direction: to.minus(from).over(length) }
+  if found.doubt() <= max_doubt { found } else { none }
 }
 
-// Returns none if `from` and `to`, which give the radius, coincide.
+// A line's error grows with the distance from its origin, and a device may look anywhere along it.
+fn Line.doubt(self) -> F64 {
+  @origin.doubt() + @direction.doubt() * (@origin.largest_coordinate() + view_reach)
+}
+
+// Returns none if `from` and `to`, which give the radius, coincide, or if it isn't reliable.
 pub fn circle(center: Point, from: Point, to: Point) -> Circle? {
   radius = distance(from, to)
-  if radius.to_float() <= slack { return none }
+  if radius.least() <= slack or center.doubt() + radius.doubt() > max_doubt { return none }
   Circle { center, radius }
 }
 
@@ -72,7 +91,7 @@ pub fn Line.point_nearest(self, point: Point) -> Point {
   @point_at(point.minus(@origin).dot(@direction))
 }
 
-// Whether a point that's on a segment's or a ray's whole line is past one of its ends.
+// Whether a point that's on a segment's or a ray's whole line is past one of its ends, or may be.
 pub fn Curve.stops_short_of(self, point: Point) -> Bool {
   match self {
     :straight(_, :endless) | :circle(_) => false
@@ -82,8 +101,8 @@ pub fn Curve.stops_short_of(self, point: Point) -> Bool {
   }
 }
 
-// Whether `a` is farther along the line than `b`, by more than the slack.
-fn Line.is_ahead(self, a: Point, b: Point) -> Bool { a.minus(b).dot(@direction).to_float() > slack }
+// Whether `a` may be farther along the line than `b`, by more than the slack.
+fn Line.is_ahead(self, a: Point, b: Point) -> Bool { a.minus(b).dot(@direction).most() > slack }
 
 // Returns none if the curves miss each other, or are the same curve. A segment or a ray counts as
 // its whole line.
@@ -103,8 +122,16 @@ fn only(point: Point) -> Crossings { Crossings { first: point, second: point } }
 
 fn cross_lines(a: Line, b: Line) -> Crossings? {
   sine = a.direction.cross(b.direction)
-  if sine.to_float().abs() <= parallel_angle { return none }
+  if sine.abs().least() <= parallel_angle { return none }
   only(a.point_at(b.origin.minus(a.origin).cross(b.direction).over(sine)))
+}
+
+type Contact = touching | crossing
+
+// How curves meet that overlap by this much. Returns none if they miss, or if it's in doubt.
+fn contact(overlap: Real) -> Contact? {
+  if overlap.least() > slack { return :crossing }
+  if overlap.abs().most() <= slack { :touching } else { none }
 }
 
 // The first crossing is where the line enters the circle, and the second is where it leaves.
@@ -112,8 +139,7 @@ fn cross_line_and_circle(straight: Line, round: Circle) -> Crossings? {
   foot = straight.point_nearest(round.center)
   offset = distance(foot, round.center)
   overlap = round.radius.minus(offset)
-  if overlap.to_float() < -slack { return none }
-  if overlap.to_float() <= slack { return only(foot) }
+  if (try contact(overlap)) is :touching { return only(foot) }
 
   half_chord = straight.direction.times(overlap.times(round.radius.plus(offset)).sqrt())
   Crossings { first: foot.minus(half_chord), second: foot.plus(half_chord) }
@@ -122,15 +148,16 @@ fn cross_line_and_circle(straight: Line, round: Circle) -> Crossings? {
 // Looking from a's center to b's, the first crossing is on the left.
 fn cross_circles(a: Circle, b: Circle) -> Crossings? {
   apart = distance(a.center, b.center)
+  if apart.least() <= slack { return none }
+
   sum = a.radius.plus(b.radius)
   difference = a.radius.minus(b.radius)
   gaps = [sum.minus(apart), apart.plus(difference), apart.minus(difference)]
-  overlap = min(gaps[0].to_float(), min(gaps[1].to_float(), gaps[2].to_float()))
-  if apart.to_float() <= slack or overlap < -slack { return none }
+  meeting = try contact(narrower(gaps[0], narrower(gaps[1], gaps[2])))
 
   axis = Line { origin: a.center, direction: b.center.minus(a.center).over(apart) }
   to_chord = apart.plus(difference.times(sum).over(apart)).half()
-  if overlap <= slack {
+  if meeting is :touching {
     return only(
       axis.point_at(if to_chord.to_float() < 0.0 { a.radius.negated() } else { a.radius })
     )
@@ -143,8 +170,13 @@ fn cross_circles(a: Circle, b: Circle) -> Crossings? {
   Crossings { first: middle.plus(half_chord), second: middle.minus(half_chord) }
 }
 
+fn narrower(a: Real, b: Real) -> Real {
+  if a.least() <= b.least() { a } else { b }
+}
+
 // A tie goes to the first.
-pub fn Crossings.farther_from(self, point: Point) -> Point {
+pub fn Crossings.farther_from(self, point: Point) -> Point? {
   lead = distance(@second, point).minus(distance(@first, point))
-  if lead.to_float() > slack { @second } else { @first }
+  if lead.least() > slack { return @second }
+  if lead.most() <= slack { @first } else { none }
 }

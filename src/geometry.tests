@@ -117,6 +117,54 @@ test "a point is past an end when it's more than 10^-12 units beyond it" {
   expect ray.stops_short_of(before) == is_past and not ray.stops_short_of(after)
 }
 
+// Returns the number with a doubt of about `doubt`, as if a long construction had led to it.
+fn doubtful(value: F64, doubt: F64) -> Real {
+  long = Real(1.0).plus(Real(1e-20))
+  lost = long.plus(Real(1e-40)).minus(long)
+  Real(value).plus(lost.times(Real(doubt / lost.doubt())))
+}
+
+test "what hangs on a tolerance is undefined once the doubt is larger than that" {
+  (doubt, is_known) = each((within_slack, true), (beyond_slack, false))
+  (edge, center) = (Point { x: doubtful(5.0, doubt), y: Real(0.0) }, at(0, 0))
+  tangent = each(
+    Curve.straight(Line { origin: edge, direction: at(0, 1) }, :endless),
+    around(edge.plus(at(3, 0)), 3),
+    around(edge.minus(at(3, 0)), 3),
+  )
+  count = if is_known { 1 } else { 0 }
+  expect crossing_count(around(center, 5), tangent) == count
+  expect crossing_count(tangent, around(center, 5)) == count
+
+  whole = line(center, at(5, 0)) else panic("no line")
+  expect Curve.straight(whole, :segment(at(5, 0))).stops_short_of(edge) != is_known
+  expect (Crossings { first: at(-5, 0), second: edge }.farther_from(center) is not none) == is_known
+}
+
+test "points that may coincide count as coinciding" {
+  (doubt, is_apart) = each((0.9e-14, true), (1.1e-14, false))
+  (a, b) = (at(0, 0), Point { x: doubtful(1.01e-12, doubt), y: Real(0.0) })
+  expect line(a, b) is none  // Even if they're apart, its direction is in doubt.
+  expect (circle(at(9, 9), a, b) is not none) == is_apart
+  expect (crossings(around(a, 5), around(b, 5)) is not none) == is_apart
+}
+
+test "lines that may be parallel don't cross" {
+  (doubt, count) = each((0.9e-18, 1), (1.1e-18, 0))
+  tilted = Line { origin: at(0, 0), direction: Point { x: Real(1.0), y: doubtful(2e-18, doubt) } }
+  expect crossing_count(x_axis, :straight(tilted, :endless)) == count
+}
+
+test "an object has to be within 0.01 units, and a line has to be so all across the plane" {
+  (doubt, is_placed) = each((0.009, true), (0.011, false))
+  point = Point { x: Real(0.0), y: doubtful(7.0, doubt) }
+  expect point.is_reliable() == is_placed
+  expect (circle(point, at(0, 0), at(1, 0)) is not none) == is_placed
+  expect (circle(at(0, 0), at(0, 0), point) is not none) == is_placed
+  expect (line(at(0, 0), Point { x: Real(2.2), y: doubtful(0.0, doubt / 1e9) }) is not none)
+    == is_placed
+}
+
 // On a small grid, whole numbers say exactly whether curves meet, and they often touch.
 type Small = Int where -6 <= it <= 6
 type Radius = Int where 1 <= it <= 8

@@ -30,6 +30,10 @@ pub fn Real.most(self) -> F64 { @high + @doubt() }
 
 pub fn Real.negated(self) -> Real { Real { high: -@high, low: -@low, drift: -@drift } }
 
+pub fn Real.abs(self) -> Real {
+  if @high < 0.0 { @negated() } else { self }
+}
+
 pub fn Real.half(self) -> Real {
   Real { high: @high / 2.0, low: @low / 2.0, drift: @drift / 2.0 }
 }
