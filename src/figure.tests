@@ -632,3 +632,34 @@ test "in a short construction, all that exists is defined" (seed: u64) {
   expect figure_of(truth.definitions).undefined().all(id => truth.shape(id) is none)
   expect_right_or_undefined(truth)
 }
+
+// Halves a triangle toward its first corner, many times, and returns the altitude from its third.
+fn altitude_after_shrinking(corners: [Definition], halvings: Int) -> Line? {
+  var figure = copy corners, b: Id = 2, c: Id = 3
+  for _ in 0..halvings {
+    b = long_figures.add(edit figure, :midpoint(1, b))
+    c = long_figures.add(edit figure, :midpoint(1, c))
+  }
+
+  last = Id(figure.size)
+  figure.extend([
+    :circle(1, 1, c),
+    :circle(b, b, c),
+    :crossing(last + 1, last + 2, :away_from(c)),
+    :line(c, last + 3),
+  ])
+  :straight(altitude, _) = try curve(figure_of(figure).objects, last + 4) else panic("it's a line")
+  altitude
+}
+
+fn expect_altitude_to_keep_its_direction(corners: [Definition], halvings: Int) {
+  full_size = altitude_after_shrinking(corners, 0) else panic("a triangle has an altitude")
+  match altitude_after_shrinking(corners, halvings) {
+    some(shrunk) => expect distance(shrunk.direction, full_size.direction) < 1e-11
+    none => expect halvings > 25
+  }
+}
+
+test "a triangle that has shrunk to the size of the tolerance gets no false altitude" {
+  expect_altitude_to_keep_its_direction([free(0, 0), free(40, 0), free(20, 10)], 43)
+}
