@@ -663,3 +663,9 @@ fn expect_altitude_to_keep_its_direction(corners: [Definition], halvings: Int) {
 test "a triangle that has shrunk to the size of the tolerance gets no false altitude" {
   expect_altitude_to_keep_its_direction([free(0, 0), free(40, 0), free(20, 10)], 43)
 }
+
+// Unlike the model, this knows nothing of the tolerance.
+test "however far a triangle shrinks, its altitude is right or undefined" (n: [Grid; 6]) {
+  corners = triangle([n[0], n[1], n[2], n[3], n[4], n[5]], 0) else return
+  for halvings in 20..=50 { expect_altitude_to_keep_its_direction(corners, halvings) }
+}
