@@ -129,9 +129,12 @@ fn cross_lines(a: Line, b: Line) -> Crossings? {
 type Contact = touching | crossing
 
 // How curves meet that overlap by this much. Returns none if they miss, or if it's in doubt.
-fn contact(overlap: Real) -> Contact? {
+//
+// `size` is the shortest of their radii and the distance between their centers. In a figure that
+// has shrunk to a speck, curves can be within the slack and nowhere near tangent.
+fn contact(overlap: Real, size: F64) -> Contact? {
   if overlap.least() > slack { return :crossing }
-  if overlap.abs().most() <= slack { :touching } else { none }
+  if overlap.abs().most() <= slack * min(size, 1.0) { :touching } else { none }
 }
 
 // The first crossing is where the line enters the circle, and the second is where it leaves.
@@ -139,7 +142,7 @@ fn cross_line_and_circle(straight: Line, round: Circle) -> Crossings? {
   foot = straight.point_nearest(round.center)
   offset = distance(foot, round.center)
   overlap = round.radius.minus(offset)
-  if (try contact(overlap)) is :touching { return only(foot) }
+  if (try contact(overlap, round.radius.to_float())) is :touching { return only(foot) }
 
   half_chord = straight.direction.times(overlap.times(round.radius.plus(offset)).sqrt())
   Crossings { first: foot.minus(half_chord), second: foot.plus(half_chord) }
@@ -153,7 +156,8 @@ fn cross_circles(a: Circle, b: Circle) -> Crossings? {
   sum = a.radius.plus(b.radius)
   difference = a.radius.minus(b.radius)
   gaps = [sum.minus(apart), apart.plus(difference), apart.minus(difference)]
-  meeting = try contact(narrower(gaps[0], narrower(gaps[1], gaps[2])))
+  size = min(apart.to_float(), min(a.radius.to_float(), b.radius.to_float()))
+  meeting = try contact(narrower(gaps[0], narrower(gaps[1], gaps[2])), size)
 
   axis = Line { origin: a.center, direction: b.center.minus(a.center).over(apart) }
   to_chord = apart.plus(difference.times(sum).over(apart)).half()

@@ -106,6 +106,21 @@ test "curves touch when they're within 10^-12 units" {
   expect crossing_count(round, other) == count and crossing_count(other, round) == count
 }
 
+test "where a radius or the centers' distance is under a unit, touching takes a finer gap" {
+  (gap, count) = each((-1.1e-18, 0), (-0.9e-18, 1), (0.9e-18, 1), (1.1e-18, 0))
+  (origin, edge) = (at(0, 0), Point(1e-6 + gap, 0.0))
+  speck = Curve.circle(circle(origin, origin, Point(1e-6, 0.0)) else panic("no circle"))
+  (a, b) = each(
+    (speck, ruled(edge, edge.plus(at(0, 1)))),
+    (speck, around(edge.plus(at(3, 0)), 3)),
+    (
+      around(edge, 3),
+      Curve.circle(circle(origin, at(-3, 0), Point(1e-6, 0.0)) else panic("no circle")),
+    ),
+  )
+  expect crossing_count(a, b) == count and crossing_count(b, a) == count
+}
+
 test "a point is past an end when it's more than 10^-12 units beyond it" {
   (gap, is_past) = each((within_slack, false), (beyond_slack, true))
   (length, direction) = (each(1.0, 2e9), each(Point(1.0, 0.0), Point(-0.6, 0.8)))
