@@ -699,6 +699,49 @@ test "all 1000 objects of a strip of triangles are defined" with scenarios {
   })
 }
 
+test "a constructed line, ray or segment runs along the screen's very edge" with scenarios {
+  with_server(() => {
+    var ann = Pupil("ann")
+    ann.send([calculator.look(0, 0, 100)])
+    ann.draw([
+      calculator.add_point(4000, -1000),
+      calculator.add_point(4000, -4000),
+      calculator.add_point(6000, 49),
+      calculator.add_circle(1, 1, 3),
+      calculator.add_circle(2, 2, 3),
+      calculator.add_far_crossing(4, 5, 3),
+      calculator.add_line(3, 6),
+      calculator.add_ray(6, 3),
+      calculator.add_segment(6, 3),
+    ])
+    expect ann.strokes_of(7) == [[(95, 0), (0, 0)]] and ann.strokes_of(8) == [[(20, 0), (95, 0)]]
+    expect ann.strokes_of(9) == [[(20, 0), (60, 0)]]
+
+    ann.draw([calculator.move(3, 10_200, 49)])
+    expect ann.strokes_of(3) == [] and ann.strokes_of(6) == []
+    expect ann.strokes_of(7) == [[(95, 0), (0, 0)]]
+    for id in [8, 9] { expect ann.strokes_of(id) == [[(0, 0), (95, 0)]] }
+
+    ann.draw([calculator.move(3, 6000, 50)])
+    for id in [3, 6, 7, 8, 9] { expect ann.strokes_of(id) == [] }
+
+    ann.draw([
+      calculator.move(1, 4500, -3500),
+      calculator.move(2, 4000, -3500),
+      calculator.move(3, 9549, -5000),
+    ])
+    expect ann.strokes_of(7) == [[(95, 63), (95, 0)]]
+      and ann.strokes_of(8) == [[(95, 20), (95, 63)]]
+
+    ann.draw([
+      calculator.move(1, 1500, -2600),
+      calculator.move(2, 5500, -2600),
+      calculator.move(3, -49, -3500),
+    ])
+    expect ann.strokes_of(7) == [[(0, 63), (0, 0)]] and ann.strokes_of(8) == [[(0, 17), (0, 63)]]
+  })
+}
+
 test "a device that falls behind gets one combined change, and delays nobody" with scenarios {
   with_server(() => {
     var ann = Pupil("ann"), slow = Pupil("slow")
