@@ -1,5 +1,6 @@
 import ./definition { Position }
 import ./geometry
+import ./real { Real }
 import ./screen { Scale }
 
 // Its pixels are 10 units wide, and the plane's origin is at pixel (48, 32).
@@ -302,4 +303,95 @@ test "any circle through the largest screen is drawn, with chords to spare" (
   view = View { corner: Position { x: 1, y: -1 }, units_per_pixel: 1 }
   strokes = draw(through(at(column + run, rise - row), at(column, -row)), screen, view)
   expect strokes != [] and strokes.all(stroke => stroke.size <= 50)
+}
+
+// The screen's four corners in turn. At a scale that's a multiple of 100, they're whole numbers.
+fn very_corners(screen: Screen, view: View) -> List<Point> {
+  hundredth = Int(view.units_per_pixel) / 100
+  (right, bottom) = (100 * screen.width - 51, 100 * screen.height - 51)
+  [(-49, -49), (right, -49), (right, bottom), (-49, bottom)].map(
+    ((x, y)) => at(view.corner.x + x * hundredth, view.corner.y - y * hundredth)
+  )
+}
+
+// The point that's `sevenths` of the way from one to the other.
+fn between(from: Point, to: Point, sevenths: Int) -> Point {
+  (step, share) = (from.minus(to), Real(F64(sevenths)).over(Real(7.0)))
+  from.minus(Point { x: step.x.times(share), y: step.y.times(share) })
+}
+
+// The same point, with the rounding errors of a construction that magnifies them 10^digits times.
+fn constructed(point: Point, seed: u8, digits: Int) -> Point {
+  errors = [F64(seed) + 0.5, F64(seed) + 1.5].map(square => {
+    root = Real(square).sqrt()
+    root.times(root).minus(Real(square)).times(Real(F64(10).powi(digits)))
+  })
+
+  point.minus(Point { x: errors[0], y: errors[1] })
+}
+
+type Hundreds = u32 where 1 <= it <= 42_949_672
+type Edge = Int where 0 <= it <= 3
+type Sevenths = Int where -3 <= it <= 10
+type Digits = Int where 0 <= it <= 20
+
+test "a line, a ray or a segment along an edge covers all of the edge that it reaches" (
+  screen: Screen,
+  corner: Position,
+  hundreds: Hundreds,
+  edge: Edge,
+  places: [Sevenths; 2],
+  seeds: [u8; 2],
+  digits: Digits,
+) {
+  view = View { corner, units_per_pixel: 100 * hundreds }
+  corners = very_corners(screen, view)
+  (start, end) = (corners[edge], corners[(edge + 1) % 4])
+  points = List.filled_by(2, i => constructed(between(start, end, places[i]), seeds[i], digits))
+  whole = geometry.line(points[0], points[1]) else return
+  far = 100 * (places[1] - places[0])
+  (coverage, from, to) = each(
+    (Coverage.endless, -far, far),
+    (Coverage.ray, places[0], far),
+    (Coverage.segment(points[1]), places[0], places[1]),
+  )
+
+  // One that only reaches a corner may show there or not, as its point may.
+  if max(from, to) == 0 or min(from, to) == 7 { return }
+  ends = [from, to].map(
+    place => draw(:point(between(start, end, place.clamp(0, 7))), screen, view)[0][0]
+  )
+  is_beside = max(from, to) < 0 or min(from, to) > 7
+  strokes = draw(:curve(:straight(whole, coverage)), screen, view)
+  expect strokes.size == if is_beside { 0 } else { 1 }
+  for stroke in strokes { expect stroke == ends }
+}
+
+type Tilt = Int where 0 <= it <= 120
+
+// The first point is on an edge or at a corner, and the second is off that edge by any small angle.
+test "a line, a ray or a segment passes each of its points that shows" (
+  screen: Screen,
+  corner: Position,
+  hundreds: Hundreds,
+  edge: Edge,
+  places: [Sevenths; 2],
+  tilt: Tilt,
+) {
+  view = View { corner, units_per_pixel: 100 * hundreds }
+  corners = very_corners(screen, view)
+  on_edge = places.map(place => between(corners[edge], corners[(edge + 1) % 4], place))
+  nudge = each(1000.0, -1000.0) * F64(view.units_per_pixel) / F64(2).powi(tilt)
+  off_edge = on_edge[1].minus(if edge % 2 == 0 { Point(0.0, nudge) } else { Point(nudge, 0.0) })
+  for (from, to) in [(on_edge[0], off_edge), (off_edge, on_edge[0])] {
+    if geometry.line(from, to) is none { return }
+    for dot in draw(:point(from), screen, view) + draw(:point(to), screen, view) {
+      for shape in [ruled(from, to), ray(from, to), segment(from, to)] {
+        match draw(shape, screen, view) {
+          [[a, b]] => expect gap_to_segment(dot[0].spot(), a.spot(), b.spot()) <= 1.42
+          else => expect places.any(place => place is 0 | 7)  // It only grazes a corner.
+        }
+      }
+    }
+  }
 }
