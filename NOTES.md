@@ -21,6 +21,7 @@
 11. Where an object is, and whether it's defined, doesn't depend on the order in which the objects were drawn.
 12. When I drag a point, everything that's built on it moves in that same revision, whatever its id.
 13. However long the construction, an object is either drawn where it belongs or undefined.
+14. A line, a ray or a segment that's drawn passes within about a pixel of each of its two points that's on the screen.
 
 ## Other rules
 - Nothing survives a restart, which begins an empty construction.
@@ -34,7 +35,7 @@
 - A device that has said HELLO may be silent for as long as it likes. It's dropped after 60 seconds of silence before that or in the middle of a frame.
 - A device is dropped, with no GOODBYE, if the server is waiting to write and TCP reports no reading for 10 minutes. The slowest link is 9600 baud, and a device that reads steadily at that speed or more is never dropped for that.
 - When the server is full, a newcomer takes the place of a connection that hasn't said HELLO within about 5 seconds. A device that has said it keeps its place.
-- The screen ends 0.49 pixels past the centers of its outer pixels.
+- The screen ends 0.49 pixels past the centers of its outer pixels. A line, a ray or a segment that lies along that very edge, as far as rounding can tell, is on the screen.
 - A segment or a ray is undefined whenever the line through its points would be. It's drawn from its first point toward its second, and an end that's on the screen has the same pixel as its point.
 - A crossing on a segment or a ray has its whole line's branches, and is undefined if it's more than 10^-12 units past an end of either curve. Its twin never stands in for it. Two that lie along one line have no crossing, even at a shared end.
 - HIDE and SHOW list 1 to 1000 ids, and make one revision for the whole class, even if ids repeat or are already as asked. If any names no object, the whole request is refused.

@@ -77,7 +77,7 @@ A panic would end the connection that met it, and leave the construction whole.
 - That each object is where it belongs or undefined, and that short constructions lose nothing. Generated ones are compared with a model that has 115 decimal places. The server's measure of its own rounding is a cautious estimate, and not a strict bound (src/drift.stet).
 - When a crossing is past an end. Segments and rays on a grid are compared with whole numbers, and sides meet at their corners in generated triangles. NOTES.md has one so thin that they don't.
 - Which crossing is which. Two circles, and a line and a circle, are followed through generated drags. NOTES.md has the cases in which twins do trade places.
-- That a point lands on its own pixel, and that strokes follow the true curves to within a pixel.
+- That a point lands on its own pixel, and that strokes follow the true curves to within a pixel. That includes lines, rays and segments along the screen's very edge.
 - The bytes of each frame, against a calculator that's written from PROTOCOL.md, and that a FIGURE goes in the order of the ids.
 - Which reason is given for a REDEFINE that has several faults.
 - Who is sent what, and when. Generated lessons with every kind of request are compared with a model, which shows that each edit wakes the devices that wait.

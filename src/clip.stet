@@ -7,6 +7,13 @@ import ./screen { Pixel, Screen, Side, Stroke, View }
 // that a place on the very edge rounds to a pixel that's on the screen.
 const margin = 0.49
 
+// A line within this many radians of an edge runs along it. That's more than a reliable line can be
+// out by, and less than the least tilt of a line through two free points.
+const along_edge = 1e-10
+
+// How many pixels a spot near the screen may be out by, just from being kept in floats.
+const spot_doubt = 1e-12
+
 // How many pixels a chord may stray from the arc that it stands for, before its ends are rounded.
 const max_sag = 0.25
 
@@ -59,8 +66,9 @@ fn draw_straight(line: Line, coverage: Coverage, screen: Screen, view: View) -> 
   // Floats are accurate enough from here on, since this is near the screen if any of the line is.
   start = locate(line.point_nearest(corner(view)), view)
   step = Spot { x: line.direction.x.to_float(), y: -line.direction.y.to_float() }
-  across = steps_within(extent(screen.width), start.x, step.x)
-  var visible = across.overlap(steps_within(extent(screen.height), start.y, step.y))
+  doubt = line.doubt() / F64(view.units_per_pixel) + spot_doubt
+  across = steps_between_edges(screen.width, start.x, step.x, doubt)
+  var visible = across.overlap(steps_between_edges(screen.height, start.y, step.y, doubt))
 
   // An end is rounded just as its point is. Stepping along to it could give the next pixel.
   var first: Pixel? = none, last: Pixel? = none
@@ -85,6 +93,13 @@ fn draw_straight(line: Line, coverage: Coverage, screen: Screen, view: View) -> 
   from = first else nearest_pixel(start.after(visible.low, step), screen)
   to = last else nearest_pixel(start.after(visible.high, step), screen)
   [[from, to]]
+}
+
+// A line that runs along an edge gets the benefit of the doubt. Otherwise rounding alone would
+// decide where it crosses that edge, and it could be cut anywhere.
+fn steps_between_edges(side: Side, start: F64, step: F64, doubt: F64) -> Span {
+  leeway = if step.abs() < along_edge { doubt } else { 0.0 }
+  steps_within(extent(side).widened(leeway), start, step)
 }
 
 fn Spot.after(self, steps: F64, step: Spot) -> Spot {
@@ -168,6 +183,8 @@ fn extent(side: Side) -> Span { Span { low: -margin, high: F64(side - 1) + margi
 fn Span.has(self, value: F64) -> Bool { @low <= value <= @high }
 
 fn Span.is_empty(self) -> Bool { @low > @high }
+
+fn Span.widened(self, amount: F64) -> Span { Span { low: @low - amount, high: @high + amount } }
 
 fn Span.overlap(self, other: Span) -> Span {
   Span { low: max(@low, other.low), high: min(@high, other.high) }

@@ -74,7 +74,7 @@ pub fn line(from: Point, to: Point) -> Line? {
 }
 
 // A line's error grows with the distance from its origin, and a device may look anywhere along it.
-fn Line.doubt(self) -> F64 {
+pub fn Line.doubt(self) -> F64 {
   @origin.doubt() + @direction.doubt() * (@origin.largest_coordinate() + view_reach)
 }
 
