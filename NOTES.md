@@ -1,16 +1,16 @@
 # Notes
 
 ## Open questions about the spec
-- Is 3 the right reason for a REDEFINE that would make a loop? The ticket lets REDEFINE name later objects, and doesn't mention those that are built on the one being redefined. Rule 1 forbids that, so it's refused, with the reason 3 that it has always had. A calculator that words reason 3 as "drawn later" needs new words.
+None.
 
 ## Rules that must always hold
 1. No object depends on itself, or on an object that is gone.
 2. When an intersection vanishes, everything built on it is undefined, and all of it returns when the intersection does.
 3. While I drag, a crossing doesn't trade places with its twin. A crossing is known by its side, and not by where it last was, so there are four exceptions:
    - A line's two points, or two circles' centers, are dragged through each other.
-   - One of a line's points, or a circle's center, is where two other lines cross, and those are dragged past parallel. That point then comes back from the opposite side.
+   - One of a line's points, or a circle's center, is where two other lines cross, or follows that crossing through other points, such as a midpoint. Those lines are dragged past parallel. That point then comes back from the opposite side.
    - Branch `03`'s point comes nearer to the crossing that it had chosen. That can't happen if the point is on both curves.
-   - Two curves that are built through the same point are dragged past touching. That point then goes from being the first crossing to the second, which branch `03` avoids.
+   - Two curves are dragged past touching, and the point that I mean goes from one branch to the other. That happens to a point that both curves are built through. It also happens to a parallelogram's fourth corner, made by two circles, when the opposite corner is dragged across the diagonal. Branch `03` avoids the first with the common point, and keeps the parallelogram with the opposite corner.
 4. The figure on my calculator comes from a single revision.
 5. Every coordinate that my calculator is sent fits its screen.
 6. If my calculator falls behind, it gets one combined change, and it holds nobody else up.
@@ -33,8 +33,9 @@
 - An object is undefined if rounding may have moved it by more than 0.01 units, or changed the answer to one of those tolerances. A line, and so a segment or a ray, has to be within 0.01 pixels in every view that a device could choose, even far from its points.
 - A crossing with a coordinate beyond 10^12 units has vanished.
 - A device that has said HELLO may be silent for as long as it likes. It's dropped after 60 seconds of silence before that or in the middle of a frame.
-- A device is dropped, with no GOODBYE, if the server is waiting to write and TCP reports no reading for 10 minutes. The slowest link is 9600 baud, and a device that reads steadily at that speed or more is never dropped for that.
-- When the server is full, a newcomer takes the place of a connection that hasn't said HELLO within about 5 seconds. A device that has said it keeps its place.
+- A device is dropped, with no GOODBYE, if the server is waiting to write and TCP reports no reading for 10 minutes. The slowest link is 9600 baud, and a device that reads steadily at that speed or more is never dropped for that, so long as it reads each FIGURE before it asks again. One that keeps sending NEXT with figures unread may be.
+- When the server is full, a newcomer takes the place of a connection that hasn't said HELLO within about 5 seconds. A device that has said it keeps its place, unless one of its frames has been arriving for 60 seconds.
+- There's no limit on connections from one address, so one machine may take every place.
 - The screen ends 0.49 pixels past the centers of its outer pixels. A line, a ray or a segment that lies along that very edge, as far as rounding can tell, is on the screen.
 - A segment or a ray is undefined whenever the line through its points would be. It's drawn from its first point toward its second, and an end that's on the screen has the same pixel as its point.
 - A crossing on a segment or a ray has its whole line's branches, and is undefined if it's more than 10^-12 units past an end of either curve. Its twin never stands in for it. Two that lie along one line have no crossing, even at a shared end.

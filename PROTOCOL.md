@@ -49,7 +49,7 @@ REDEFINE keeps an object's id and role, whether it's hidden, and all that is bui
 | Two circles | On the left, looking from the first one's center to the other's | On the right |
 | Two lines, or curves that touch | The one place where they meet | The same |
 
-Branch `03` is for curves that share a known point, as when P is reflected by two circles through it. It stays on the other crossing even when P changes sides. If both are equally far, it's the first.
+Branch `03` is for curves that share a known point, as when P is reflected by two circles through it. It stays on the other crossing even when P changes sides. It also keeps a parallelogram's fourth corner, made by two circles, if its point is the opposite corner. If both are equally far, it's the first.
 
 A crossing with a segment or a ray is worked out as for its whole line, with the same branches. It's then undefined if that place is more than 10^-12 units past an end of either curve, and its twin never stands in for it. Two that lie along one line have no crossing, even at a shared end.
 

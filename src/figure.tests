@@ -163,7 +163,7 @@ test "where curves meet just once, every branch is that crossing" {
   expect solve(construction).has_point(7, 0, 0)
 }
 
-// The next three follow PROTOCOL.md, but twins do trade places in them. They're among the
+// The next four follow PROTOCOL.md, but twins do trade places in them. They're among the
 // exceptions to rule 3 in NOTES.md.
 test "a line turns around when one of its points goes off to infinity and comes back" {
   var construction = helpers.construction_of([
@@ -181,6 +181,12 @@ test "a line turns around when one of its points goes off to infinity and comes 
   expect solve(construction).has_point(10, -500, 0)
   expect construction.drag(4, 500, 100).undefined() == [7, 8, 10]
   expect construction.drag(4, 500, 101).has_point(10, 500, 0)
+
+  // It does so through a midpoint too.
+  halfway = construction.apply(:add(:midpoint(1, 7)))
+  _ = construction.apply(:redefine(8, :line(1, halfway)))
+  expect solve(construction).has_point(10, 500, 0)
+  expect construction.drag(4, 500, 99).has_point(10, -500, 0)
 }
 
 test "the farther crossing changes when a point that isn't on the curves passes the middle" {
@@ -199,6 +205,22 @@ test "a line through a point of a circle hands that point to the twin as it pass
   _ = construction.apply(:redefine(8, :crossing(5, 6, :away_from(1))))
   for y in [-190, -210] {
     expect not construction.drag(2, 800, y).has_point(8, 0, -200)
+  }
+}
+
+test "a parallelogram's fourth corner changes branch, unless it's the farther crossing" {
+  var construction = helpers.construction_of([
+    free(-20, 0),
+    free(-10, 10),
+    free(20, 0),
+    :circle(1, 2, 3),
+    :circle(3, 1, 2),
+    :crossing(4, 5, :second),
+    :crossing(4, 5, :away_from(2)),
+  ])
+  for y in -10..=10 {
+    figure = construction.drag(2, -10, y)
+    expect figure.has_point(6, 10, -y.abs()) and figure.has_point(7, 10, -y)
   }
 }
 
