@@ -83,7 +83,21 @@ pub fn solve(construction: Construction) -> Figure {
     prove every parent in definition.parents() { definition.names(parent.id) }
     prove every parent in definition.parents() { offers(objects, parent.id, parent.role) }
     prove can_place(definition, objects)
+    spec before = objects
     objects[id] = Object { kind: definition.kind(), shape: place(definition, objects) }
+    prove every done, earlier in construction.definitions {
+      if objects.has(done) { is_placed(objects, done, earlier) }
+    } by {
+      if objects.has(done) { only_parents_matter(earlier, before, objects) }
+    }
+  }
+
+  prove every id, definition in construction.definitions {
+    every parent: Id {
+      if definition.names(parent) and is_defined(objects, id) { is_defined(objects, parent) }
+    }
+  } by {
+    parents_are_defined(definition, objects)
   }
 
   Figure { revision: construction.revision, objects, hidden: construction.hidden }
@@ -117,6 +131,36 @@ spec fn is_placed(objects: Map<Id, Object>, id: Id, definition: Definition) -> B
   object.kind == definition.kind()
     and can_place(definition, objects)
     and identical(object.shape, place(definition, objects))
+}
+
+// These are lemmas, and not claims of `place`. The prover won't look inside so large a function if
+// it has a claim about its result.
+proof fn only_parents_matter(definition: Definition, was: Map<Id, Object>, now: Map<Id, Object>) {
+  require can_place(definition, was)
+  require every parent: Id {
+    if definition.names(parent) { identical(was.get(parent), now.get(parent)) }
+  }
+
+  claim can_place(definition, now) and identical(place(definition, was), place(definition, now))
+
+  if definition is :crossing(a, b, branch) {
+    prove identical(place_crossing(a, b, branch, was), place_crossing(a, b, branch, now))
+  }
+}
+
+proof fn parents_are_defined(definition: Definition, objects: Map<Id, Object>) {
+  require can_place(definition, objects)
+
+  claim every parent: Id {
+    if definition.names(parent) and place(definition, objects) is not none {
+      is_defined(objects, parent)
+    }
+  }
+
+  if definition is :crossing(a, b, branch) and place_crossing(a, b, branch, objects) is not none {
+    prove is_defined(objects, a) and is_defined(objects, b)
+    prove if branch is :away_from(other) { is_defined(objects, other) }
+  }
 }
 
 // If nothing that an object is built on differs between two constructions, nor does the object. So
@@ -158,6 +202,7 @@ pub proof fn objects_return(before: Construction, after: Construction, family: S
 
   if solve(before) returns was and solve(after) returns now {
     prove is_placed(was.objects, id, definition) and is_placed(now.objects, id, definition)
+    only_parents_matter(definition, was.objects, now.objects)
   }
 }
 
@@ -189,6 +234,11 @@ pub proof fn hiding_moves_nothing(before: Construction, after: Construction, id:
       hiding_moves_nothing(before, after, b)
       hiding_moves_nothing(before, after, c)
     }
+  }
+
+  if solve(before) returns was and solve(after) returns now {
+    prove is_placed(was.objects, id, definition) and is_placed(now.objects, id, definition)
+    only_parents_matter(definition, was.objects, now.objects)
   }
 }
 
@@ -253,6 +303,10 @@ proof fn place_ignores_ids(
 
   claim one.kind() == other.kind()
   claim identical(place(one, was), place(other, now)) by { cases one }
+
+  if one is :crossing(a, b, branch) and other is :crossing(x, y, new_branch) {
+    prove identical(place_crossing(a, b, branch, was), place_crossing(x, y, new_branch, now))
+  }
 }
 
 spec fn is_renumbered(one: Definition, other: Definition, new_ids: Map<Id, Id>) -> Bool {
@@ -308,6 +362,34 @@ pub proof fn ends_move_nothing(cut: Construction, whole: Construction, id: Id) {
   if solve(cut) returns part and solve(whole) returns all {
     prove is_placed(part.objects, id, definition)
     prove is_placed(all.objects, id, definition_without_ends(definition))
+    place_ignores_ends(definition, part.objects, all.objects)
+  }
+}
+
+proof fn place_ignores_ends(definition: Definition, part: Map<Id, Object>, all: Map<Id, Object>) {
+  require can_place(definition, part) and can_place(definition, all)
+  require every parent: Id {
+    if definition.names(parent)
+        and part.get(parent) is some(object)
+        and object.shape is some(shape) {
+      all.get(parent) is some(other) and identical(other.shape, some(shape_without_ends(shape)))
+    }
+  }
+
+  claim if place(definition, part) is some(shape) {
+    identical(place(definition_without_ends(definition), all), some(shape_without_ends(shape)))
+  } by {
+    cases definition
+  }
+
+  if definition is :crossing(a, b, branch) and place_crossing(a, b, branch, part) is some(found) {
+    one = curve(part, a) else return
+    another = curve(part, b) else return
+    whole = curve(all, a) else return
+    other_whole = curve(all, b) else return
+    prove identical(geometry.crossings(one, another), geometry.crossings(whole, other_whole))
+    prove not whole.stops_short_of(found) and not other_whole.stops_short_of(found)
+    prove identical(place_crossing(a, b, branch, all), some(found))
   }
 }
 
@@ -325,9 +407,6 @@ fn place(definition: Definition, objects: Map<Id, Object>) -> Shape? {
   proved require can_place(definition, objects)
 
   claim never panics
-  claim every parent: Id {
-    if definition.names(parent) and result is not none { is_defined(objects, parent) }
-  }
 
   match definition {
     :free_point(position) => :point(Point(F64(position.x), F64(position.y)))
