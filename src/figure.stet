@@ -201,7 +201,6 @@ pub proof fn objects_return(before: Construction, after: Construction, family: S
   }
 
   if solve(before) returns was and solve(after) returns now {
-    prove is_placed(was.objects, id, definition) and is_placed(now.objects, id, definition)
     only_parents_matter(definition, was.objects, now.objects)
   }
 }
@@ -237,7 +236,6 @@ pub proof fn hiding_moves_nothing(before: Construction, after: Construction, id:
   }
 
   if solve(before) returns was and solve(after) returns now {
-    prove is_placed(was.objects, id, definition) and is_placed(now.objects, id, definition)
     only_parents_matter(definition, was.objects, now.objects)
   }
 }
@@ -302,7 +300,7 @@ proof fn place_ignores_ids(
   }
 
   claim one.kind() == other.kind()
-  claim identical(place(one, was), place(other, now)) by { cases one }
+  claim identical(place(one, was), place(other, now))
 
   if one is :crossing(a, b, branch) and other is :crossing(x, y, new_branch) {
     prove identical(place_crossing(a, b, branch, was), place_crossing(x, y, new_branch, now))
@@ -360,7 +358,6 @@ pub proof fn ends_move_nothing(cut: Construction, whole: Construction, id: Id) {
   }
 
   if solve(cut) returns part and solve(whole) returns all {
-    prove is_placed(part.objects, id, definition)
     prove is_placed(all.objects, id, definition_without_ends(definition))
     place_ignores_ends(definition, part.objects, all.objects)
   }
@@ -378,8 +375,6 @@ proof fn place_ignores_ends(definition: Definition, part: Map<Id, Object>, all: 
 
   claim if place(definition, part) is some(shape) {
     identical(place(definition_without_ends(definition), all), some(shape_without_ends(shape)))
-  } by {
-    cases definition
   }
 
   if definition is :crossing(a, b, branch) and place_crossing(a, b, branch, part) is some(found) {
