@@ -84,4 +84,4 @@ A panic would end the connection that met it, and leave the construction whole.
 - That a device that reads nothing, or sends a burst, holds nobody else up, and the time limits. These run on a simulated network and clock. slow/serial_link.stet reads the largest figure from the real build at 9600 baud.
 - Devices that edit at once, a full server, and shutdown, including that each edit that's done is answered before the GOODBYE.
 - That each request is answered, however its bytes are split among packets.
-- The largest load, which is 1000 objects, mostly moving circles, on 40 screens of 1024 by 1024. There a drag takes about 0.1 ms, a REDEFINE about 0.15 ms, a HIDE or a SHOW of all 1000 about 0.2 ms, and a device's figure about 3 ms.
+- The largest load, which is 1000 objects, mostly moving circles, on 40 screens of 1024 by 1024. There a drag, a REDEFINE, or a HIDE or a SHOW of all 1000 takes about 0.25 ms, and a device's figure about 3 ms. The slowest drag, of nearly 1000 crossings of circles, takes about 1 ms.

@@ -1,6 +1,6 @@
 // Runs the built server at its largest: 1000 objects that nearly all move with one point, and a
-// class of 40 devices with the largest screens. Then it builds them on a later point, and hides
-// them all. PROGRAM is its path, and PORT is a free port.
+// class of 40 devices with the largest screens. Then it builds them on a later point, hides them
+// all, and swaps them for the slowest to solve. PROGRAM is its path, and PORT is a free port.
 import exec
 import net
 import settings
@@ -14,6 +14,7 @@ const drags_each = 20
 const burst_size = 5000
 const tying_rounds = 500
 const hiding_rounds = 500
+const slowest_drags = 1000
 const shutdown_goodbye: [u8; 6] = [0, 0, 0, 2, 0x80, 4]
 
 type Device { socket: net.Conn, state: Calculator }
@@ -94,6 +95,15 @@ fn Device.hide_everything(edit self) {
   @submit(List.filled(hiding_rounds, round).join([]), 2 * hiding_rounds)
 }
 
+// Keeps points 1 and 2, and fills the rest with two circles and their crossings by branch 03.
+fn Device.build_the_slowest(edit self) {
+  count = object_count - 2
+  removals = List.filled_by(count, i => calculator.remove(object_count - i))
+  circles = [calculator.add_circle(1, 1, 2), calculator.add_circle(2, 2, 1)]
+  crossing = calculator.add_far_crossing(object_count + 1, object_count + 2, 2)
+  @submit((removals + circles + List.filled(count - 2, crossing)).join([]), 2 * count)
+}
+
 fn timed<E>(label: Str, work: fn() fails E) {
   start = Clock.monotonic()
   work()
@@ -150,6 +160,14 @@ fn main() {
   if teacher.state.items != marked { panic("hiding changed the figure") }
   tasks.each(edit pupils, (_, pupil) => pupil.catch_up(revision))
   if pupils.any(pupil => not pupil.state.items.is_empty()) { panic("a hidden object was left") }
+
+  var latecomer = connect(port)
+  latecomer.build_the_slowest()
+  drags = List.filled_by(slowest_drags, i => calculator.move(2, 400, i % 100)).join([])
+  timed("{slowest_drags} of the slowest drags", () => latecomer.submit(drags, slowest_drags))
+  revision += 2 * (object_count - 2) + slowest_drags
+  latecomer.catch_up(revision)
+  if latecomer.state.undefined() != [] { panic("a crossing was lost") }
 
   // On Windows, :term is a kill.
   if Process.system() is :windows { return }
