@@ -1,7 +1,7 @@
 # Notes
 
 ## Open questions about the spec
-None.
+- Should rule 13 override the tolerance in a very thin figure? The owner has said that the tolerance stays, so "where it belongs" is taken to include it. Circles around (0, 0) and (1, 0) through (1000000, 1) still count as touching, so that point's reflection is drawn at (1000000, 0), and not at (1000000, −1).
 
 ## Rules that must always hold
 1. No object depends on itself, or on an object that is gone.
@@ -28,7 +28,7 @@ None.
 - Anyone may edit any object, so run the server only on the classroom's network.
 - The same free points always give the same figure, however they got there.
 - Points coincide, and curves touch, when they're within 10^-12 units. Lines are parallel when they're within 10^-18 radians.
-- That tolerance holds even in the thinnest figures. So in the triangle (0, 0), (10946, 6765), (6765, 4181), whose height is 0.00008 units, a constructed tangent vanishes and constructed parallels cross. In one that's about a thousand times longer and thinner, rounding can put two segments' crossing just past their corner, where it's undefined.
+- That tolerance holds even in the thinnest figures. So in the triangle (0, 0), (10946, 6765), (6765, 4181), whose height is 0.00008 units, a constructed tangent vanishes and constructed parallels cross. In one that's about 200 times longer and thinner, the server can't tell whether two segments' crossing is past their corner, so it's undefined.
 - If a radius, or the distance between two centers, is under a unit, curves only touch within 10^-12 of that length. Between that and 10^-12 units, their crossings are undefined.
 - An object is undefined if rounding may have moved it by more than 0.01 units, or changed the answer to one of those tolerances. A line, and so a segment or a ray, has to be within 0.01 pixels in every view that a device could choose, even far from its points.
 - A crossing with a coordinate beyond 10^12 units has vanished.

@@ -33,7 +33,7 @@ print(struct.unpack(">4H", ask("B", 6)[-8:]))   # NEXT
 It prints `(0, 20, 95, 20)`, the pixels where the line meets the screen's edges.
 
 ## Long constructions
-The server works to about 31 digits, which is plenty for an ordinary lesson. But as on paper, some constructions magnify the smallest slip at every step. **An object that the server can't place reliably is undefined,** like a vanished crossing, and so is all that's built on it. It's missing from every calculator alike, and returns as soon as it can be placed. What is drawn is right to a hundredth of a pixel, before it's rounded to whole pixels.
+The server works to about 31 digits, which is plenty for an ordinary lesson. But as on paper, some constructions magnify the smallest slip at every step. **An object that the server can't place reliably is undefined,** like a vanished crossing, and so is all that's built on it. It's missing from every calculator alike, and returns as soon as it can be placed. What is drawn is right to a hundredth of a pixel, before it's rounded to whole pixels. The exception is an extremely thin figure, where curves that all but touch count as touching (see NOTES.md).
 
 It's the magnifying that counts, and not the length:
 - A strip of 1000 objects, with each triangle built on the last, is all there.
