@@ -5,7 +5,6 @@
 // each trial. Whatever magnifies the real errors magnifies these, and whatever cancels the real
 // ones cancels these. A worst-case bound can't see errors cancel, so it would soon give up on a
 // plain strip of triangles.
-import arrays
 
 const trial_count = 8
 
@@ -29,7 +28,9 @@ pub fn of_rounding(error: F64, operation: [F64; 5]) -> Drift {
   }
 
   unit = error * (exaggeration / 127.5)
-  Drift { trials: arrays.map(hash.le_bytes(), byte => (F64(byte) - 127.5) * unit) }
+  var errors = Drift {}
+  for i, byte in hash.le_bytes() { errors.trials[i] = (F64(byte) - 127.5) * unit }
+  errors
 }
 
 pub fn Drift.times(self, other: Drift) -> Drift {
