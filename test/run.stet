@@ -14,7 +14,7 @@ const drags_each = 20
 const burst_size = 5000
 const tying_rounds = 500
 const hiding_rounds = 500
-const slowest_drags = 1000
+const slowest_drags = 100
 const shutdown_goodbye: [u8; 6] = [0, 0, 0, 2, 0x80, 4]
 
 type Device { socket: net.Conn, state: Calculator }
