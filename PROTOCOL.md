@@ -40,7 +40,7 @@ For the circle around A through B, send A, A, B. A *branch* is `01` for the firs
 
 An object is *built on* each one that its definition names, including the point of branch `03`.
 
-REDEFINE keeps an object's id and role, whether it's hidden, and all that is built on it. The new definition may name objects that were drawn later, but it can't make a loop. So it can't name the object itself, or one that's built on it, directly or through others.
+REDEFINE keeps an object's id and role, whether it's hidden, and all that is built on it. The new definition may name objects that were drawn later, but it can't make a loop. So it can't name the object itself, or one that's built on it, directly or through others, even hidden or undefined ones.
 
 ### Which crossing is which
 | Curves | First | Second |

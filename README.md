@@ -2,13 +2,13 @@
 
 A binary TCP server that shares one ruler-and-compass construction among graphing calculators. Devices define points, lines, segments, rays, circles, midpoints and crossings, drag the free points, redefine an object on earlier or later ones, and hide the scaffolding. The server recomputes the figure and sends each device what has changed on its own screen, in whole pixels. A device asks for the next figure when it's ready, so a slow one skips straight to the latest.
 
-[PROTOCOL.md](PROTOCOL.md) describes the frames, and [NOTES.md](NOTES.md) has the rules and the open questions.
+[PROTOCOL.md](PROTOCOL.md) describes the frames, and [NOTES.md](NOTES.md) has the rules.
 
 ## Running it
     stet build
     tmp/main --listen 127.0.0.1:7400
 
-The construction is kept in memory, and holds up to 1000 objects. Anyone who can connect may change it.
+The construction holds up to 1000 objects. It's kept in memory, so a restart begins an empty one. Anyone who can connect may edit any object, so run the server only on the classroom's network.
 
 This Python program joins with a 96 by 64 screen, and draws a line through two points:
 
