@@ -46,7 +46,7 @@ spec fn provides(definitions: Map<Id, Definition>, parent: Parent) -> Bool {
   definitions.get(parent.id) is some(found) and found.role() == parent.role
 }
 
-spec fn Construction.is_built_on(self, id: Id, parent: Id) -> Bool {
+pub spec fn Construction.is_built_on(self, id: Id, parent: Id) -> Bool {
   @definitions.get(id) is some(definition) and definition.names(parent)
 }
 

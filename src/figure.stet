@@ -90,7 +90,9 @@ pub fn solve(construction: Construction) -> Figure {
     prove every done, earlier in construction.definitions {
       if objects.has(done) { is_placed(objects, done, earlier) }
     } by {
-      if objects.has(done) { only_parents_matter(earlier, before, objects) }
+      if objects.has(done) {
+        place_ignores_ids(earlier, before, earlier, objects, same => some(same))
+      }
     }
   }
 

@@ -1,33 +1,117 @@
-// What's proved about how one figure compares with another, and the lemmas that `solve` needs.
+// What's proved about how two figures compare, and the lemmas that `solve` needs.
+//
+// There are two arguments here, one about ids and one about ends. Each is made for a single object,
+// given its parents, and `by_induction` then carries it through the whole construction.
 part of figure
 
-// These are lemmas, and not claims of `place`. The prover won't look inside so large a function if
-// it has a claim about its result.
-proof fn only_parents_matter(definition: Definition, was: Map<Id, Object>, now: Map<Id, Object>) {
-  require can_place(definition, was)
-  require every parent: Id {
-    if definition.names(parent) { identical(was.get(parent), now.get(parent)) }
+proof fn by_induction(construction: Construction, holds: fn(Id) -> Bool, id: Id) {
+  require every member: Id { is_inherited(construction, holds, member) }
+
+  claim holds(id)
+
+  decreases rank(construction.order, id)
+
+  prove every parent: Id {
+    if construction.is_built_on(id, parent) { holds(parent) }
+  } by {
+    by_induction(construction, holds, parent)
   }
 
-  claim can_place(definition, now) and identical(place(definition, was), place(definition, now))
-
-  if definition is :crossing(a, b, branch) {
-    prove identical(place_crossing(a, b, branch, was), place_crossing(a, b, branch, now))
-  }
+  prove is_inherited(construction, holds, id)
 }
 
-proof fn parents_are_defined(definition: Definition, objects: Map<Id, Object>) {
-  require can_place(definition, objects)
+// Says that what holds of all of this object's parents holds of it too.
+spec fn is_inherited(construction: Construction, holds: fn(Id) -> Bool, id: Id) -> Bool {
+  holds_of_parents = every parent: Id {
+    if construction.is_built_on(id, parent) { holds(parent) }
+  }
 
-  claim every parent: Id {
-    if definition.names(parent) and place(definition, objects) is not none {
-      is_defined(objects, parent)
+  if holds_of_parents { holds(id) }
+}
+
+// If two constructions have the same objects under different ids, then each is in the same place
+// in both, or undefined in both. So it doesn't matter in what order they were drawn or redefined.
+// `new_id` gives the id in `redrawn` of the object, and of all that it's built on.
+pub proof fn drawing_order_moves_nothing(
+  drawn: Construction,
+  redrawn: Construction,
+  new_id: fn(Id) -> Id?,
+  id: Id,
+) {
+  require every member: Id {
+    if new_id(member) is some(renumbered) {
+      drawn.definitions.get(member) is some(definition)
+        and redrawn.definitions.get(renumbered) is some(other)
+        and is_renumbered(definition, other, new_id)
     }
   }
 
-  if definition is :crossing(a, b, branch) and place_crossing(a, b, branch, objects) is not none {
-    prove is_defined(objects, a) and is_defined(objects, b)
-    prove if branch is :away_from(other) { is_defined(objects, other) }
+  claim if solve(drawn) returns was and solve(redrawn) returns now {
+    stays_put(was.objects, now.objects, new_id, id)
+  }
+
+  if solve(drawn) returns was and solve(redrawn) returns now {
+    prove every member: Id {
+      is_inherited(drawn, object => stays_put(was.objects, now.objects, new_id, object), member)
+    } by {
+      if new_id(member) is some(renumbered)
+          and drawn.definitions.get(member) is some(definition)
+          and redrawn.definitions.get(renumbered) is some(other) {
+        prove is_placed(was.objects, member, definition)
+        prove is_placed(now.objects, renumbered, other)
+        place_ignores_ids(definition, was.objects, other, now.objects, new_id)
+      }
+    }
+
+    by_induction(drawn, object => stays_put(was.objects, now.objects, new_id, object), id)
+  }
+}
+
+proof fn place_ignores_ids(
+  one: Definition,
+  was: Map<Id, Object>,
+  other: Definition,
+  now: Map<Id, Object>,
+  new_id: fn(Id) -> Id?,
+) {
+  require is_renumbered(one, other, new_id) and can_place(one, was)
+
+  spec parents_stay_put = every parent: Id {
+    if one.names(parent) { stays_put(was, now, new_id, parent) }
+  }
+
+  claim one.kind() == other.kind()
+  claim if parents_stay_put {
+    can_place(other, now) and identical(place(one, was), place(other, now))
+  }
+
+  if parents_stay_put and one is :crossing(a, b, branch) and other is :crossing(x, y, new_branch) {
+    prove identical(place_crossing(a, b, branch, was), place_crossing(x, y, new_branch, now))
+  }
+}
+
+spec fn stays_put(
+  was: Map<Id, Object>,
+  now: Map<Id, Object>,
+  new_id: fn(Id) -> Id?,
+  id: Id,
+) -> Bool {
+  if new_id(id) is some(renumbered) { identical(was.get(id), now.get(renumbered)) }
+}
+
+spec fn is_renumbered(one: Definition, other: Definition, new_id: fn(Id) -> Id?) -> Bool {
+  match (one, other) {
+    (:free_point(here), :free_point(there)) => here == there
+    (:midpoint(a, b), :midpoint(x, y))
+      | (:line(a, b), :line(x, y))
+      | (:segment(a, b), :segment(x, y))
+      | (:ray(a, b), :ray(x, y))
+      | (:crossing(a, b, :first), :crossing(x, y, :first))
+      | (:crossing(a, b, :second), :crossing(x, y, :second)) => new_id(a) == x and new_id(b) == y
+    (:circle(a, b, c), :circle(x, y, z))
+      | (:crossing(a, b, :away_from(c)), :crossing(x, y, :away_from(z))) =>
+        new_id(a) == x and new_id(b) == y and new_id(c) == z
+    else => false
   }
 }
 
@@ -48,29 +132,12 @@ pub proof fn objects_return(before: Construction, after: Construction, family: S
     identical(was.objects.get(id), now.objects.get(id))
   }
 
-  decreases rank(before.order, id)
-
-  definition = before.definitions.get(id) else return
-  match definition {
-    :free_point(_) => {}
-    :midpoint(a, b)
-        | :line(a, b)
-        | :segment(a, b)
-        | :ray(a, b)
-        | :crossing(a, b, :first | :second) => {
-      objects_return(before, after, family, a)
-      objects_return(before, after, family, b)
-    }
-    :circle(a, b, c) | :crossing(a, b, :away_from(c)) => {
-      objects_return(before, after, family, a)
-      objects_return(before, after, family, b)
-      objects_return(before, after, family, c)
-    }
-  }
-
-  if solve(before) returns was and solve(after) returns now {
-    only_parents_matter(definition, was.objects, now.objects)
-  }
+  drawing_order_moves_nothing(
+    before,
+    after,
+    member => if family.has(member) { some(member) } else { none },
+    id,
+  )
 }
 
 // The objects' places follow from their definitions alone, whichever of them are hidden.
@@ -83,113 +150,12 @@ pub proof fn hiding_moves_nothing(before: Construction, after: Construction, id:
     identical(was.objects.get(id), now.objects.get(id))
   }
 
-  decreases rank(before.order, id)
-
-  definition = before.definitions.get(id) else return
-  match definition {
-    :free_point(_) => {}
-    :midpoint(a, b)
-        | :line(a, b)
-        | :segment(a, b)
-        | :ray(a, b)
-        | :crossing(a, b, :first | :second) => {
-      hiding_moves_nothing(before, after, a)
-      hiding_moves_nothing(before, after, b)
-    }
-    :circle(a, b, c) | :crossing(a, b, :away_from(c)) => {
-      hiding_moves_nothing(before, after, a)
-      hiding_moves_nothing(before, after, b)
-      hiding_moves_nothing(before, after, c)
-    }
-  }
-
-  if solve(before) returns was and solve(after) returns now {
-    only_parents_matter(definition, was.objects, now.objects)
-  }
-}
-
-// If two constructions have the same objects under different ids, then each is in the same place
-// in both, or undefined in both. So it doesn't matter in what order they were drawn or redefined.
-// `new_ids` has the id in `redrawn` of the object, and of all that it's built on.
-pub proof fn drawing_order_moves_nothing(
-  drawn: Construction,
-  redrawn: Construction,
-  new_ids: Map<Id, Id>,
-  id: Id,
-) {
-  require new_ids.has(id)
-  require every member, new_id in new_ids {
-    drawn.definitions.get(member) is some(definition)
-      and redrawn.definitions.get(new_id) is some(other)
-      and is_renumbered(definition, other, new_ids)
-  }
-
-  claim if solve(drawn) returns was and solve(redrawn) returns now {
-    identical(was.objects.get(id), now.objects.get(new_ids[id]))
-  }
-
-  decreases rank(drawn.order, id)
-
-  definition = drawn.definitions.get(id) else return
-  match definition {
-    :free_point(_) => {}
-    :midpoint(a, b)
-        | :line(a, b)
-        | :segment(a, b)
-        | :ray(a, b)
-        | :crossing(a, b, :first | :second) => {
-      drawing_order_moves_nothing(drawn, redrawn, new_ids, a)
-      drawing_order_moves_nothing(drawn, redrawn, new_ids, b)
-    }
-    :circle(a, b, c) | :crossing(a, b, :away_from(c)) => {
-      drawing_order_moves_nothing(drawn, redrawn, new_ids, a)
-      drawing_order_moves_nothing(drawn, redrawn, new_ids, b)
-      drawing_order_moves_nothing(drawn, redrawn, new_ids, c)
-    }
-  }
-
-  other = redrawn.definitions.get(new_ids[id]) else return
-  if solve(drawn) returns was and solve(redrawn) returns now {
-    prove is_placed(was.objects, id, definition) and is_placed(now.objects, new_ids[id], other)
-    place_ignores_ids(definition, was.objects, other, now.objects, new_ids)
-  }
-}
-
-proof fn place_ignores_ids(
-  one: Definition,
-  was: Map<Id, Object>,
-  other: Definition,
-  now: Map<Id, Object>,
-  new_ids: Map<Id, Id>,
-) {
-  require is_renumbered(one, other, new_ids) and can_place(one, was) and can_place(other, now)
-  require every parent, new_id in new_ids {
-    if one.names(parent) { identical(was.get(parent), now.get(new_id)) }
-  }
-
-  claim one.kind() == other.kind()
-  claim identical(place(one, was), place(other, now))
-
-  if one is :crossing(a, b, branch) and other is :crossing(x, y, new_branch) {
-    prove identical(place_crossing(a, b, branch, was), place_crossing(x, y, new_branch, now))
-  }
-}
-
-spec fn is_renumbered(one: Definition, other: Definition, new_ids: Map<Id, Id>) -> Bool {
-  match (one, other) {
-    (:free_point(here), :free_point(there)) => here == there
-    (:midpoint(a, b), :midpoint(x, y))
-      | (:line(a, b), :line(x, y))
-      | (:segment(a, b), :segment(x, y))
-      | (:ray(a, b), :ray(x, y))
-      | (:crossing(a, b, :first), :crossing(x, y, :first))
-      | (:crossing(a, b, :second), :crossing(x, y, :second)) =>
-        new_ids.get(a) == x and new_ids.get(b) == y
-    (:circle(a, b, c), :circle(x, y, z))
-      | (:crossing(a, b, :away_from(c)), :crossing(x, y, :away_from(z))) =>
-        new_ids.get(a) == x and new_ids.get(b) == y and new_ids.get(c) == z
-    else => false
-  }
+  drawing_order_moves_nothing(
+    before,
+    after,
+    member => if before.definitions.has(member) { some(member) } else { none },
+    id,
+  )
 }
 
 // If `whole` is `cut` with a line for each segment and ray, then whatever is defined in `cut` is
@@ -200,52 +166,37 @@ pub proof fn ends_move_nothing(cut: Construction, whole: Construction, id: Id) {
   }
 
   claim if solve(cut) returns part and solve(whole) returns all {
-    if part.objects.get(id) is some(object) and object.shape is some(shape) {
-      all.objects.get(id) is some(other) and identical(other.shape, some(shape_without_ends(shape)))
-    }
-  }
-
-  decreases rank(cut.order, id)
-
-  definition = cut.definitions.get(id) else return
-  match definition {
-    :free_point(_) => {}
-    :midpoint(a, b)
-        | :line(a, b)
-        | :segment(a, b)
-        | :ray(a, b)
-        | :crossing(a, b, :first | :second) => {
-      ends_move_nothing(cut, whole, a)
-      ends_move_nothing(cut, whole, b)
-    }
-    :circle(a, b, c) | :crossing(a, b, :away_from(c)) => {
-      ends_move_nothing(cut, whole, a)
-      ends_move_nothing(cut, whole, b)
-      ends_move_nothing(cut, whole, c)
-    }
+    only_loses_ends(part.objects, all.objects, id)
   }
 
   if solve(cut) returns part and solve(whole) returns all {
-    prove is_placed(all.objects, id, definition_without_ends(definition))
-    place_ignores_ends(definition, part.objects, all.objects)
+    prove every member: Id {
+      is_inherited(cut, object => only_loses_ends(part.objects, all.objects, object), member)
+    } by {
+      if cut.definitions.get(member) is some(definition) {
+        prove is_placed(all.objects, member, definition_without_ends(definition))
+        place_ignores_ends(definition, part.objects, all.objects)
+      }
+    }
+
+    by_induction(cut, object => only_loses_ends(part.objects, all.objects, object), id)
   }
 }
 
 proof fn place_ignores_ends(definition: Definition, part: Map<Id, Object>, all: Map<Id, Object>) {
   require can_place(definition, part) and can_place(definition, all)
-  require every parent: Id {
-    if definition.names(parent)
-        and part.get(parent) is some(object)
-        and object.shape is some(shape) {
-      all.get(parent) is some(other) and identical(other.shape, some(shape_without_ends(shape)))
-    }
+
+  spec parents_only_lose_ends = every parent: Id {
+    if definition.names(parent) { only_loses_ends(part, all, parent) }
   }
 
-  claim if place(definition, part) is some(shape) {
+  claim if parents_only_lose_ends and place(definition, part) is some(shape) {
     identical(place(definition_without_ends(definition), all), some(shape_without_ends(shape)))
   }
 
-  if definition is :crossing(a, b, branch) and place_crossing(a, b, branch, part) is some(found) {
+  if parents_only_lose_ends
+      and definition is :crossing(a, b, branch)
+      and place_crossing(a, b, branch, part) is some(found) {
     one = curve(part, a) else return
     another = curve(part, b) else return
     whole = curve(all, a) else return
@@ -256,10 +207,33 @@ proof fn place_ignores_ends(definition: Definition, part: Map<Id, Object>, all: 
   }
 }
 
+spec fn only_loses_ends(part: Map<Id, Object>, all: Map<Id, Object>, id: Id) -> Bool {
+  if part.get(id) is some(object) and object.shape is some(shape) {
+    all.get(id) is some(other) and identical(other.shape, some(shape_without_ends(shape)))
+  }
+}
+
 spec fn definition_without_ends(definition: Definition) -> Definition {
   if definition is :segment(a, b) | :ray(a, b) { :line(a, b) } else { definition }
 }
 
 spec fn shape_without_ends(shape: Shape) -> Shape {
   if shape is :curve(:straight(line, _)) { :curve(:straight(line, :endless)) } else { shape }
+}
+
+// This is a lemma, and not a claim of `place`. The prover won't look inside so large a function if
+// it has a claim about its result.
+proof fn parents_are_defined(definition: Definition, objects: Map<Id, Object>) {
+  require can_place(definition, objects)
+
+  claim every parent: Id {
+    if definition.names(parent) and place(definition, objects) is not none {
+      is_defined(objects, parent)
+    }
+  }
+
+  if definition is :crossing(a, b, branch) and place_crossing(a, b, branch, objects) is not none {
+    prove is_defined(objects, a) and is_defined(objects, b)
+    prove if branch is :away_from(other) { is_defined(objects, other) }
+  }
 }
