@@ -63,47 +63,17 @@ pub fn solve(construction: Construction) -> Figure {
   }
 
   var objects = Map<Id, Object>()
-  ids = construction.order
-  for at, id in ids {
-    invariant objects.size <= at
-    invariant every done: Id { objects.has(done) == ids[..at].has(done) }
-    invariant every done, earlier in construction.definitions {
-      if objects.has(done) { is_placed(objects, done, earlier) }
-    }
-
-    invariant every done, earlier in construction.definitions {
-      every parent: Id {
-        if objects.has(done) and earlier.names(parent) { objects.has(parent) }
-      }
-    }
+  for at, id in construction.order {
+    invariant objects.size <= at and is_solved_up_to(construction, objects, at)
 
     definition = construction.definitions.get(id) else panic("the id is one of the keys")
-    prove every parent: Id {
-      if definition.names(parent) { objects.has(parent) }
-    }
-
-    prove every parent in definition.parents() { definition.names(parent.id) }
-    prove every parent in definition.parents() { offers(objects, parent.id, parent.role) }
-    prove can_place(definition, objects)
+    proof next_can_be_placed(construction, objects, at, definition)
     spec before = objects
     objects[id] = Object { kind: definition.kind(), shape: place(definition, objects) }
-    prove every done, earlier in construction.definitions {
-      if objects.has(done) { is_placed(objects, done, earlier) }
-    } by {
-      if objects.has(done) {
-        place_ignores_ids(earlier, before, earlier, objects, same => some(same))
-      }
-    }
+    proof next_disturbs_nothing(construction, before, objects, at, definition)
   }
 
-  prove every id, definition in construction.definitions {
-    every parent: Id {
-      if definition.names(parent) and is_defined(objects, id) { is_defined(objects, parent) }
-    }
-  } by {
-    parents_are_defined(definition, objects)
-  }
-
+  proof parents_are_defined(construction, objects)
   Figure { revision: construction.revision, objects, hidden: construction.hidden }
 }
 

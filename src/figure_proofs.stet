@@ -221,19 +221,77 @@ spec fn shape_without_ends(shape: Shape) -> Shape {
   if shape is :curve(:straight(line, _)) { :curve(:straight(line, :endless)) } else { shape }
 }
 
-// This is a lemma, and not a claim of `place`. The prover won't look inside so large a function if
-// it has a claim about its result.
-proof fn parents_are_defined(definition: Definition, objects: Map<Id, Object>) {
-  require can_place(definition, objects)
+// The rest of this file has the steps of `solve`. They're lemmas, and not claims of `place`, since
+// the prover won't look inside so large a function if it has a claim about its result.
 
-  claim every parent: Id {
-    if definition.names(parent) and place(definition, objects) is not none {
-      is_defined(objects, parent)
+// Says that `objects` has just the first `count` in the construction's order, each in its place.
+spec fn is_solved_up_to(construction: Construction, objects: Map<Id, Object>, count: Int) -> Bool {
+  0 <= count <= construction.order.size
+    and every id: Id { objects.has(id) == construction.order[..count].has(id) }
+    and every id, definition in construction.definitions {
+      if objects.has(id) { is_placed(objects, id, definition) }
     }
+}
+
+proof fn next_can_be_placed(
+  construction: Construction,
+  objects: Map<Id, Object>,
+  at: Int,
+  definition: Definition,
+) {
+  require is_solved_up_to(construction, objects, at) and at < construction.order.size
+  require construction.definitions.get(construction.order[at]) == definition
+
+  claim can_place(definition, objects)
+
+  prove every parent: Id {
+    if definition.names(parent) { objects.has(parent) }
   }
 
-  if definition is :crossing(a, b, branch) and place_crossing(a, b, branch, objects) is not none {
-    prove is_defined(objects, a) and is_defined(objects, b)
-    prove if branch is :away_from(other) { is_defined(objects, other) }
+  prove every parent in definition.parents() { definition.names(parent.id) }
+  prove every parent in definition.parents() { offers(objects, parent.id, parent.role) }
+}
+
+proof fn next_disturbs_nothing(
+  construction: Construction,
+  before: Map<Id, Object>,
+  after: Map<Id, Object>,
+  at: Int,
+  definition: Definition,
+) {
+  require is_solved_up_to(construction, before, at) and at < construction.order.size
+  require construction.definitions.get(construction.order[at]) == definition
+  require can_place(definition, before)
+  require after.get(construction.order[at]) is some(object)
+    and object.kind == definition.kind()
+    and identical(object.shape, place(definition, before))
+  require every id: Id {
+    if id != construction.order[at] { identical(after.get(id), before.get(id)) }
+  }
+
+  claim is_solved_up_to(construction, after, at + 1)
+
+  prove not before.has(construction.order[at])
+  prove every id, placed in construction.definitions {
+    if after.has(id) { is_placed(after, id, placed) }
+  } by {
+    if after.has(id) {
+      place_ignores_ids(placed, before, placed, after, same => some(same))
+    }
+  }
+}
+
+proof fn parents_are_defined(construction: Construction, objects: Map<Id, Object>) {
+  require every id, definition in construction.definitions { is_placed(objects, id, definition) }
+
+  claim every id, definition in construction.definitions {
+    every parent: Id {
+      if definition.names(parent) and is_defined(objects, id) { is_defined(objects, parent) }
+    }
+  } by {
+    if definition is :crossing(a, b, branch) and place_crossing(a, b, branch, objects) is not none {
+      prove is_defined(objects, a) and is_defined(objects, b)
+      prove if branch is :away_from(other) { is_defined(objects, other) }
+    }
   }
 }
