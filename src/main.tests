@@ -1,29 +1,14 @@
 // These tests run the real main on a simulated network and clock.
 import tasks
 import server/scenarios { checkpoint, close, run_command, send_sigterm, wait, write_bytes }
-import /test/support/calculator { Calculator }
+import /test/support/calculator
 import ./definition { Definition }
 import ./helpers { frame, hex }
 import ./long_figures
+import ./scenes/devices { Display, Pupil, centered, exchange, hello, join, send, with_server }
 
-// The screen is 96 by 64, its top left pixel is at (-48, 32), and each pixel is one unit.
-const hello = "01 47454f31 0060 0040 ffffffd0 00000020 00000001"
 const next = "06"
 const add_point = "02 01 00000007 fffffffe"
-
-fn with_server(scenario: fn()) {
-  scenarios.run(main, settings: ["--listen", "127.0.0.1:8090"], scenario)
-}
-
-// Sends bytes on the named connection, and returns what arrives within a second.
-fn send(connection: Str, bytes: [u8]) -> List<u8> { write_bytes(connection, bytes, 1s).bytes() }
-
-// Each of these devices gets the empty figure, and no other until it asks.
-fn join(devices: [Str]) {
-  for device in devices {
-    expect send(device, frame(hello)) == frame("83 0000000000000000 0000 0000")
-  }
-}
 
 test "devices add to one construction" with scenarios {
   with_server(() => {
@@ -49,7 +34,7 @@ test "a refusal gives its reason, and the connection goes on" with scenarios {
 test "a malformed frame ends the connection, and nothing after it is done" with scenarios {
   with_server(() => {
     join(["ann", "bob"])
-    reply = write_bytes("ann", frame(each("7f", hello)) + frame(add_point), 1s)
+    reply = write_bytes("ann", each(frame("7f"), hello()) + frame(add_point), 1s)
     expect reply.bytes() == frame("80 01") and reply.is_closed()
     expect send("bob", frame(add_point)) == frame("81 0000000000000001 00000001")
   })
@@ -66,7 +51,7 @@ test "requests ahead of a malformed frame are still done and answered" with scen
 test "the first figure comes before anything that was sent with the HELLO" with scenarios {
   (request, answer) = each((add_point, "81 0000000000000001 00000001"), ("7f", "80 01"))
   with_server(() => {
-    expect send("ann", frame(hello) + frame(request))
+    expect send("ann", hello() + frame(request))
       == frame("83 0000000000000000 0000 0000") + frame(answer)
   })
 }
@@ -97,7 +82,7 @@ test "a connection has to begin with a hello, and soon" with scenarios {
     reply = write_bytes("ann", frame(add_point), 1s)
     expect reply.bytes() == frame("80 01") and reply.is_closed()
 
-    expect send("bob", frame(hello)[..5]) == []
+    expect send("bob", hello()[..5]) == []
     wait(2m)
     expect send("bob", []) == frame("80 03")
   })
@@ -139,7 +124,7 @@ test "each kind of edit reaches every device that's waiting" with scenarios {
 test "a NEXT that arrives with the HELLO still brings a figure of its own" with scenarios {
   with_server(() => {
     join(["ann"])
-    expect send("bob", frame(hello) + frame(next)) == frame("83 0000000000000000 0000 0000")
+    expect send("bob", hello() + frame(next)) == frame("83 0000000000000000 0000 0000")
     _ = send("ann", frame(add_point))
     expect send("bob", []) == frame("83 0000000000000001 0000 0001 00000001 01 01 01 0037 0022")
   })
@@ -181,7 +166,7 @@ test "a device that stalls in the middle of a frame is dropped" with scenarios {
 
 test "a connection that sends no hello is dropped after 60 seconds" with scenarios {
   with_server(() => {
-    expect send("ann", frame(hello)[..each(0, 5)]) == []
+    expect send("ann", hello()[..each(0, 5)]) == []
     wait(55s)
     expect send("ann", []) == []
     wait(5s)
@@ -227,40 +212,9 @@ test "a new view redraws the figure for that device alone" with scenarios {
   })
 }
 
-// A calculator whose screen has the plane's origin at its top left, and pixels of one unit.
-data Pupil { name: Text, device: Calculator }
-
-fn Pupil.new(name: Str, width: Int = 96, height: Int = 64) -> Pupil {
-  // A long search damages bytes in transit, and the calculator is meant to panic at those. The
-  // scenes that have no pupil still try the server with them.
-  run_as_written()
-
-  var pupil = Pupil { name, device: Calculator { width, height } }
-  pupil.send([pupil.device.hello(0, 0, 1)])
-  pupil
-}
-
-// This one has the screen and the view of `hello`, so (x, y) is at the pixel (x + 48, 32 - y).
-fn Pupil.centered(name: Str) -> Pupil {
-  run_as_written()
-
-  var pupil = Pupil { name, device: Calculator { width: 96, height: 64 } }
-  pupil.send([frame(hello)])
-  pupil
-}
-
-// Sends the requests, and then gets the figure that they lead to.
-fn Pupil.draw(edit self, frames: [List<u8>]) { @send(frames + [calculator.next()]) }
-
-fn Pupil.strokes_of(self, id: Int) -> List<List<calculator.Pixel>>? {
-  (@device.items.get(id) else panic("no such object")).strokes
-}
-
-fn Pupil.send(edit self, frames: [List<u8>]) { @device.receive(send(@name, frames.join([]))) }
-
 test "a vanished crossing takes what's built on it off each screen, and returns" with scenarios {
   with_server(() => {
-    var ann = Pupil("ann"), bob = Pupil("bob", 45, 40)
+    var ann = Pupil("ann"), bob = Pupil("bob", Display { width: 45, height: 40 })
     ann.send([
       calculator.add_point(20, -30),
       calculator.add_point(60, -30),
@@ -291,7 +245,7 @@ test "a vanished crossing takes what's built on it off each screen, and returns"
 
 test "segments and rays end at their points, or at the screen's edges" with scenarios {
   with_server(() => {
-    var ann = Pupil.centered("ann")
+    var ann = Pupil("ann", centered)
     ann.draw([
       calculator.add_point(-10, 5),
       calculator.add_point(20, 5),
@@ -327,7 +281,7 @@ fn circle_and_segment(from_x: Int, to_x: Int) -> List<List<u8>> {
 
 test "a crossing vanishes past a segment's end, and its twin stays" with scenarios {
   with_server(() => {
-    var ann = Pupil.centered("ann")
+    var ann = Pupil("ann", centered)
     ann.send(circle_and_segment(-30, 30))
     ann.draw([
       calculator.add_crossing(6, 3, 1),
@@ -350,7 +304,7 @@ test "a crossing vanishes past a segment's end, and its twin stays" with scenari
 
 test "the nearer crossing doesn't stand in for a farther one that's past an end" with scenarios {
   with_server(() => {
-    var ann = Pupil.centered("ann")
+    var ann = Pupil("ann", centered)
     ann.draw(circle_and_segment(-20, 0) + [calculator.add_far_crossing(6, 3, 4)])
     expect ann.device.undefined() == [7]
 
@@ -364,7 +318,7 @@ test "the nearer crossing doesn't stand in for a farther one that's past an end"
 
 test "two segments cross at their corner, unless they lie along one line" with scenarios {
   with_server(() => {
-    var ann = Pupil.centered("ann")
+    var ann = Pupil("ann", centered)
     ann.draw([
       calculator.add_point(0, 0),
       calculator.add_point(30, 0),
@@ -393,11 +347,6 @@ fn bisector() -> List<List<u8>> {
   ]
 }
 
-// Sends one request, and expects just these frames in return.
-fn exchange(connection: Str, request: [u8], replies: [Str]) {
-  expect send(connection, request) == replies.flat_map(body => frame(body))
-}
-
 // Items, once point 2 of the bisector is at (20, 0).
 const item_1 = "00000001 01 01 01 0026 0020"
 const item_2 = "00000002 01 01 01 0044 0020"
@@ -405,7 +354,7 @@ const item_7 = "00000007 04 01 02 0035 0000 0035 003f"
 
 // Leaves ann with revision 9, in which the scaffolding is hidden.
 fn hide_the_scaffolding() {
-  var ann = Pupil.centered("ann")
+  var ann = Pupil("ann", centered)
   ann.draw(bisector())
   expect ann.device.revision == 7
 
@@ -422,8 +371,8 @@ test "hidden objects leave every screen, and still hold the figure together" wit
     hide_the_scaffolding()
     exchange("ann", calculator.remove(1), ["82 06"])
     exchange("ann", calculator.show([3, 99]), ["82 02"])
-    exchange("bob", frame(hello), ["83 0000000000000009 0000 0003 {item_1} {item_2} {item_7}"])
-    exchange("cy", frame(hello), ["83 0000000000000009 0000 0003 {item_1} {item_2} {item_7}"])
+    exchange("bob", hello(), ["83 0000000000000009 0000 0003 {item_1} {item_2} {item_7}"])
+    exchange("cy", hello(), ["83 0000000000000009 0000 0003 {item_1} {item_2} {item_7}"])
     exchange("cy", calculator.hide([]), ["80 01"])
 
     exchange("bob", calculator.show([5]), ["81 000000000000000a 00000005"])
@@ -435,7 +384,7 @@ test "a device that asks gets the hidden objects, and one that's behind the net 
     with scenarios {
   with_server(() => {
     hide_the_scaffolding()
-    var bob = Pupil.centered("bob")
+    var bob = Pupil("bob", centered)
     bob.draw([calculator.reveal_hidden(true)])
     expect bob.device.answers == [:view_set] and bob.device.revision == 9
     expect bob.device.items.map((id, item) => (id, Int(item.kind)))
@@ -475,7 +424,7 @@ test "REVEAL always makes a figure due, and lasts through LOOK but not a new HEL
     exchange("ann", frame(next), ["83 0000000000000002 0000 0001 00000001 81 01 01 0003 0001"])
 
     close("ann")
-    exchange("ann", frame(hello), ["83 0000000000000002 0000 0000"])
+    exchange("ann", hello(), ["83 0000000000000002 0000 0000"])
   })
 }
 
@@ -525,7 +474,7 @@ fn redefine_as_midpoint(id: Int, a: Int, b: Int) -> List<u8> {
 
 test "a point that's redefined on later ones follows them, until it's set free" with scenarios {
   with_server(() => {
-    var ann = Pupil.centered("ann")
+    var ann = Pupil("ann", centered)
     ann.draw([
       calculator.add_point(0, 0),
       calculator.add_point(30, 0),
@@ -574,7 +523,7 @@ fn Pupil.put_a_corner_on_a_circle(edit self) {
 test "a corner runs around a circle that was drawn later, and can be tied elsewhere"
     with scenarios {
   with_server(() => {
-    var ann = Pupil.centered("ann")
+    var ann = Pupil("ann", centered)
     ann.put_a_corner_on_a_circle()
     expect ann.device.pixel_of(3) == (63, 12) and ann.strokes_of(4) == [[(28, 47), (63, 12)]]
     expect not ann.device.items.has(9)
@@ -605,7 +554,7 @@ test "a corner runs around a circle that was drawn later, and can be tied elsewh
 test "a loop is refused, even through objects that are earlier, hidden or undefined"
     with scenarios {
   with_server(() => {
-    var ann = Pupil.centered("ann")
+    var ann = Pupil("ann", centered)
     ann.put_a_corner_on_a_circle()
     ann.draw([calculator.move(8, 0, 0)])
     exchange("ann", frame(next) + redefine_as_midpoint(8, 2, 3), ["82 03"])
@@ -614,7 +563,7 @@ test "a loop is refused, even through objects that are earlier, hidden or undefi
 
 test "1000 points follow one drag when each is built on the next" with scenarios {
   with_server(() => {
-    var ann = Pupil.centered("ann")
+    var ann = Pupil("ann", centered)
     ann.send(List.filled(1000, calculator.add_point(0, 0)))
     ann.send(List.filled_by(999, i => redefine_as_midpoint(i + 1, i + 2, i + 2)))
     ann.draw([calculator.move(1000, 10, 10)])
@@ -636,12 +585,8 @@ test "if two devices tie two points to each other at once, just one of them does
   })
 }
 
-// This one's screen is 320 by 240, with the plane's origin in the middle, and pixels of 100 units.
-fn Pupil.zoomed_out(name: Str) -> Pupil {
-  var pupil = Pupil(name, 320, 240)
-  pupil.send([calculator.look(-16_000, 12_000, 100)])
-  pupil
-}
+// The plane's origin is in the middle.
+const zoomed_out = Display { width: 320, height: 240, left: -16_000, top: 12_000, scale: 100 }
 
 fn Pupil.construct(edit self, definitions: [Definition]) {
   @draw(definitions.map(definition => helpers.edit_frame(:add(definition))))
@@ -653,7 +598,7 @@ fn Pupil.expect_there_or_undefined(self, id: Int, pixel: calculator.Pixel) {
 
 test "a grid has six whole rings, and each later point is right or undefined" with scenarios {
   with_server(() => {
-    var ann = Pupil.zoomed_out("ann"), bob = Pupil("bob")
+    var ann = Pupil("ann", zoomed_out), bob = Pupil("bob")
     ann.construct(long_figures.grid(1000, 100))
     expect ann.device.items.size == 809 and ann.device.undefined().all(id => id > 377)
     expect ann.device.pixel_of(5) == (164, 111) and ann.device.pixel_of(376) == (220, 114)
@@ -674,7 +619,7 @@ test "a grid has six whole rings, and each later point is right or undefined" wi
 
 test "a compass that's stepped around a circle is right or undefined, and returns" with scenarios {
   with_server(() => {
-    var ann = Pupil.centered("ann")
+    var ann = Pupil("ann", centered)
     ann.construct(long_figures.stepped_compass(28, 0, 110) + [:line(7, 135)])
     for id in 7..=225 by 2 {
       pixel = (34, if id % 4 == 3 { 8 } else { 56 })
@@ -690,7 +635,7 @@ test "a compass that's stepped around a circle is right or undefined, and return
 
 test "all 1000 objects of a strip of triangles are defined" with scenarios {
   with_server(() => {
-    var ann = Pupil.zoomed_out("ann")
+    var ann = Pupil("ann", zoomed_out)
     ann.construct(long_figures.strip(40, 10))
     expect ann.device.undefined() == [] and ann.device.pixel_of(999) == (189, 21)
 
@@ -701,8 +646,7 @@ test "all 1000 objects of a strip of triangles are defined" with scenarios {
 
 test "a constructed line, ray or segment runs along the screen's very edge" with scenarios {
   with_server(() => {
-    var ann = Pupil("ann")
-    ann.send([calculator.look(0, 0, 100)])
+    var ann = Pupil("ann", Display { scale: 100 })
     ann.draw([
       calculator.add_point(4000, -1000),
       calculator.add_point(4000, -4000),
@@ -757,12 +701,14 @@ test "a device that falls behind gets one combined change, and delays nobody" wi
   })
 }
 
+const largest = Display { width: 1024, height: 1024 }
+
 // Returns a pupil that hasn't read revision 503. That's a figure of 200 KB, which is more than a
 // connection holds, so the server is left waiting to write.
 fn Pupil.flood_a_classmate(edit self, name: Str) -> Pupil {
   @send(List.filled(2, calculator.add_point(512, -512)))
   @send(List.filled(500, calculator.add_circle(1, 1, 2)))
-  var classmate = Pupil(name, 1024, 1024)
+  var classmate = Pupil(name, largest)
   classmate.send([calculator.next()])
   @send([calculator.move(2, 1012, -512)])
   classmate
@@ -782,7 +728,7 @@ test "a device that reads nothing for 595 seconds delays nobody, and catches up"
     expect deaf.device.revision == 503 and deaf.device.pixel_of(2) == (1012, 512)
     deaf.send([calculator.next()])
     expect deaf.device.figures_received == 3
-    expect deaf.device.items == Pupil("newcomer", 1024, 1024).device.items
+    expect deaf.device.items == Pupil("newcomer", largest).device.items
   })
 }
 
@@ -893,7 +839,7 @@ test "a shutdown says goodbye to a connection that hasn't said hello" with scena
 }
 
 test "a shutdown says goodbye to a device that's partway through a frame" with scenarios {
-  start = each(frame(hello)[..5], frame(hello) + frame(add_point)[..5])
+  start = each(hello()[..5], hello() + frame(add_point)[..5])
   with_server(() => {
     _ = send("ann", start)
     since = checkpoint()
@@ -963,7 +909,7 @@ test "a full server turns a newcomer away, and a silent watcher keeps its place"
   scenarios.run(main_with_one_seat, () => {
     join(["ann"])
     wait(10m)
-    expect write_bytes("bob", frame(hello), 30s).bytes() == frame("80 02")
+    expect write_bytes("bob", hello(), 30s).bytes() == frame("80 02")
     expect send("ann", frame(add_point)) == frame("81 0000000000000001 00000001")
   })
 }
