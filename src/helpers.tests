@@ -34,6 +34,11 @@ fn add_frame(definition: Definition) -> List<u8> {
   }
 }
 
+// An ADD for each of the definitions.
+pub fn adding(definitions: [Definition]) -> List<List<u8>> {
+  definitions.map(definition => add_frame(definition))
+}
+
 pub fn edit_frame(change: Edit) -> List<u8> {
   match change {
     :add(definition) => add_frame(definition)

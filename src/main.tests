@@ -2,65 +2,61 @@
 import tasks
 import server/scenarios { checkpoint, close, run_command, send_sigterm, wait, write_bytes }
 import /test/support/calculator
-import ./definition { Definition }
-import ./helpers { frame, hex }
+import ./helpers { adding, frame, hex }
 import ./long_figures
-import ./scenes/devices { Display, Pupil, centered, exchange, hello, join, send, with_server }
-
-const next = "06"
-const add_point = "02 01 00000007 fffffffe"
+import ./scenes/devices {
+  Display, Pupil, add_a_point, centered, exchange, hello, join, send, with_server,
+}
 
 test "devices add to one construction" with scenarios {
   with_server(() => {
     join(["ann", "bob"])
-    expect send("ann", frame(add_point)) == hex("0000000d 81 0000000000000001 00000001")
-    expect send("bob", frame(add_point)) == hex("0000000d 81 0000000000000002 00000002")
+    expect send("ann", add_a_point) == hex("0000000d 81 0000000000000001 00000001")
+    expect send("bob", add_a_point) == hex("0000000d 81 0000000000000002 00000002")
   })
 }
 
 test "a refusal gives its reason, and the connection goes on" with scenarios {
   with_server(() => {
     join(["ann"])
-    _ = send("ann", frame(add_point) + frame("02 02 00000001 00000001"))
-    expect send("ann", frame("05 00000003")) == frame("82 02")
-    expect send("ann", frame("04 00000002 02 00000001 00000002")) == frame("82 03")
-    expect send("ann", frame("02 03 00000001 00000002 01")) == frame("82 04")
-    expect send("ann", frame("03 00000002 00000000 00000000")) == frame("82 05")
-    expect send("ann", frame("05 00000001")) == frame("82 06")
-    expect send("ann", frame("05 00000002")) == frame("81 0000000000000003 00000002")
+    _ = send("ann", add_a_point + calculator.add_midpoint(1, 1))
+    expect send("ann", calculator.remove(3)) == frame("82 02")
+    expect send("ann", calculator.redefine(2, calculator.add_midpoint(1, 2))) == frame("82 03")
+    expect send("ann", calculator.add_crossing(1, 2, 1)) == frame("82 04")
+    expect send("ann", calculator.move(2, 0, 0)) == frame("82 05")
+    expect send("ann", calculator.remove(1)) == frame("82 06")
+    expect send("ann", calculator.remove(2)) == frame("81 0000000000000003 00000002")
   })
 }
 
 test "a malformed frame ends the connection, and nothing after it is done" with scenarios {
   with_server(() => {
     join(["ann", "bob"])
-    reply = write_bytes("ann", each(frame("7f"), hello()) + frame(add_point), 1s)
+    reply = write_bytes("ann", each(frame("7f"), hello()) + add_a_point, 1s)
     expect reply.bytes() == frame("80 01") and reply.is_closed()
-    expect send("bob", frame(add_point)) == frame("81 0000000000000001 00000001")
+    expect send("bob", add_a_point) == frame("81 0000000000000001 00000001")
   })
 }
 
 test "requests ahead of a malformed frame are still done and answered" with scenarios {
   with_server(() => {
     join(["ann"])
-    reply = write_bytes("ann", frame(add_point) + frame("7f"), 1s)
+    reply = write_bytes("ann", add_a_point + frame("7f"), 1s)
     expect reply.bytes() == frame("81 0000000000000001 00000001") + frame("80 01")
   })
 }
 
 test "the first figure comes before anything that was sent with the HELLO" with scenarios {
-  (request, answer) = each((add_point, "81 0000000000000001 00000001"), ("7f", "80 01"))
+  (request, answer) = each((add_a_point, "81 0000000000000001 00000001"), (frame("7f"), "80 01"))
   with_server(() => {
-    expect send("ann", hello() + frame(request))
-      == frame("83 0000000000000000 0000 0000") + frame(answer)
+    expect send("ann", hello() + request) == frame("83 0000000000000000 0000 0000") + frame(answer)
   })
 }
 
 test "devices that add at once each get an id of their own" with scenarios {
   with_server(() => {
     join(["device-0", "device-1", "device-2"])
-    replies =
-      simulate(only: [], () => tasks.map_index(3, i => send("device-{i}", frame(add_point))))
+    replies = simulate(only: [], () => tasks.map_index(3, i => send("device-{i}", add_a_point)))
     expect replies.sorted()
       == List.filled_by(3, i => frame("81 {(i + 1).hex(16)} {(i + 1).hex(8)}"))
   })
@@ -69,9 +65,9 @@ test "devices that add at once each get an id of their own" with scenarios {
 test "if one device removes a point as another builds on it, just one of them does" with scenarios {
   with_server(() => {
     join(["ann", "bob"])
-    _ = send("ann", frame(add_point))
-    requests = [("ann", "05 00000001"), ("bob", "02 04 00000001 00000001")]
-    replies = simulate(only: [], () => tasks.map(requests, ((who, body)) => send(who, frame(body))))
+    _ = send("ann", add_a_point)
+    requests = [("ann", calculator.remove(1)), ("bob", calculator.add_line(1, 1))]
+    replies = simulate(only: [], () => tasks.map(requests, ((who, bytes)) => send(who, bytes)))
     expect replies == [frame("81 0000000000000002 00000001"), frame("82 02")]
       or replies == [frame("82 06"), frame("81 0000000000000002 00000002")]
   })
@@ -79,7 +75,7 @@ test "if one device removes a point as another builds on it, just one of them do
 
 test "a connection has to begin with a hello, and soon" with scenarios {
   with_server(() => {
-    reply = write_bytes("ann", frame(add_point), 1s)
+    reply = write_bytes("ann", add_a_point, 1s)
     expect reply.bytes() == frame("80 01") and reply.is_closed()
 
     expect send("bob", hello()[..5]) == []
@@ -91,30 +87,30 @@ test "a connection has to begin with a hello, and soon" with scenarios {
 test "a device that's ready is sent the next revision, however long it has waited" with scenarios {
   with_server(() => {
     join(["ann", "bob"])
-    expect send("bob", frame(next)) == []
+    expect send("bob", calculator.next()) == []
     wait(2h)
-    _ = send("ann", frame(add_point))
+    _ = send("ann", add_a_point)
     expect send("bob", []) == frame("83 0000000000000001 0000 0001 00000001 01 01 01 0037 0022")
   })
 }
 
 test "each kind of edit reaches every device that's waiting" with scenarios {
   (change, figure) = each(
-    (add_point, "0000 0001 00000002 01 01 01 0037 0022"),
-    ("03 00000001 00000001 00000002", "0000 0001 00000001 01 01 01 0031 001e"),
-    ("04 00000001 01 00000001 00000002", "0000 0001 00000001 01 01 01 0031 001e"),
-    ("04 00000001 01 00000007 fffffffe", "0000 0000"),
-    ("05 00000001", "0001 00000001 0000"),
+    (add_a_point, "0000 0001 00000002 01 01 01 0037 0022"),
+    (calculator.move(1, 1, 2), "0000 0001 00000001 01 01 01 0031 001e"),
+    (calculator.redefine(1, calculator.add_point(1, 2)), "0000 0001 00000001 01 01 01 0031 001e"),
+    (calculator.redefine(1, add_a_point), "0000 0000"),
+    (calculator.remove(1), "0001 00000001 0000"),
   )
   with_server(() => {
     join(["ann", "bob", "cy"])
-    _ = send("ann", frame(add_point))
+    _ = send("ann", add_a_point)
     for watcher in ["bob", "cy"] {
-      _ = send(watcher, frame(next))
-      expect send(watcher, frame(next)) == []
+      _ = send(watcher, calculator.next())
+      expect send(watcher, calculator.next()) == []
     }
 
-    _ = send("ann", frame(change))
+    _ = send("ann", change)
     for watcher in ["bob", "cy"] {
       expect send(watcher, []) == frame("83 0000000000000002 {figure}")
     }
@@ -124,8 +120,8 @@ test "each kind of edit reaches every device that's waiting" with scenarios {
 test "a NEXT that arrives with the HELLO still brings a figure of its own" with scenarios {
   with_server(() => {
     join(["ann"])
-    expect send("bob", hello() + frame(next)) == frame("83 0000000000000000 0000 0000")
-    _ = send("ann", frame(add_point))
+    expect send("bob", hello() + calculator.next()) == frame("83 0000000000000000 0000 0000")
+    _ = send("ann", add_a_point)
     expect send("bob", []) == frame("83 0000000000000001 0000 0001 00000001 01 01 01 0037 0022")
   })
 }
@@ -133,30 +129,29 @@ test "a NEXT that arrives with the HELLO still brings a figure of its own" with 
 test "asking twice doesn't bring two figures" with scenarios {
   with_server(() => {
     join(["ann", "bob"])
-    _ = send("bob", frame(next) + frame(next))
-    _ = send("ann", frame(add_point))
+    _ = send("bob", calculator.next() + calculator.next())
+    _ = send("ann", add_a_point)
     expect send("bob", []).be64(5) == 1
-    _ = send("ann", frame("05 00000001"))
+    _ = send("ann", calculator.remove(1))
     expect send("bob", []) == []
-    expect send("bob", frame(next)) == frame("83 0000000000000002 0001 00000001 0000")
+    expect send("bob", calculator.next()) == frame("83 0000000000000002 0001 00000001 0000")
   })
 }
 
 test "figures keep coming while a request is only partly sent" with scenarios {
   with_server(() => {
     join(["ann", "bob"])
-    request = frame(add_point)
-    _ = send("bob", frame(next) + request[..6])
-    _ = send("ann", request)
+    _ = send("bob", calculator.next() + add_a_point[..6])
+    _ = send("ann", add_a_point)
     expect send("bob", []).be64(5) == 1
-    expect send("bob", request[6..]) == frame("81 0000000000000002 00000002")
+    expect send("bob", add_a_point[6..]) == frame("81 0000000000000002 00000002")
   })
 }
 
 test "a device that stalls in the middle of a frame is dropped" with scenarios {
   with_server(() => {
     join(["ann"])
-    _ = send("ann", frame(add_point)[..6])
+    _ = send("ann", add_a_point[..6])
     wait(55s)
     expect send("ann", []) == []
     wait(10s)
@@ -177,9 +172,9 @@ test "a connection that sends no hello is dropped after 60 seconds" with scenari
 test "sending a figure doesn't give a stalled frame more time" with scenarios {
   with_server(() => {
     join(["ann", "bob"])
-    _ = send("ann", frame(next) + frame(add_point)[..6])
+    _ = send("ann", calculator.next() + add_a_point[..6])
     wait(50s)
-    _ = send("bob", frame(add_point))
+    _ = send("bob", add_a_point)
     expect send("ann", []).be64(5) == 1
     wait(12s)
     expect send("ann", []) == frame("80 03")
@@ -189,24 +184,23 @@ test "sending a figure doesn't give a stalled frame more time" with scenarios {
 test "a device may send a frame slowly, so long as it never pauses for 60 seconds" with scenarios {
   with_server(() => {
     join(["ann"])
-    request = frame(add_point)
-    for piece in request[..12].chunks(4) {
+    for piece in add_a_point[..12].chunks(4) {
       expect send("ann", piece) == []
       wait(55s)
     }
 
-    expect send("ann", request[12..]) == frame("81 0000000000000001 00000001")
+    expect send("ann", add_a_point[12..]) == frame("81 0000000000000001 00000001")
   })
 }
 
 test "a new view redraws the figure for that device alone" with scenarios {
   with_server(() => {
     join(["ann", "bob"])
-    _ = send("ann", frame(add_point) + frame(next))
-    _ = send("bob", frame(next))
-    _ = send("ann", frame(next))
-    expect send("bob", frame("07 00000001 00000000 00000002")) == frame("84")
-    expect send("bob", frame(next))
+    _ = send("ann", add_a_point + calculator.next())
+    _ = send("bob", calculator.next())
+    _ = send("ann", calculator.next())
+    expect send("bob", calculator.look(1, 0, 2)) == frame("84")
+    expect send("bob", calculator.next())
       == frame("83 0000000000000001 0000 0001 00000001 01 01 01 0003 0001")
     expect send("ann", []) == []
   })
@@ -359,11 +353,11 @@ fn hide_the_scaffolding() {
   expect ann.device.revision == 7
 
   exchange("ann", calculator.hide([3, 4, 5, 6]), ["81 0000000000000008 00000003"])
-  exchange("ann", frame(next), [
+  exchange("ann", calculator.next(), [
     "83 0000000000000008 0004 00000003 00000004 00000005 00000006 0000",
   ])
   exchange("ann", calculator.move(2, 20, 0), ["81 0000000000000009 00000002"])
-  exchange("ann", frame(next), ["83 0000000000000009 0000 0002 {item_2} {item_7}"])
+  exchange("ann", calculator.next(), ["83 0000000000000009 0000 0002 {item_2} {item_7}"])
 }
 
 test "hidden objects leave every screen, and still hold the figure together" with scenarios {
@@ -376,7 +370,9 @@ test "hidden objects leave every screen, and still hold the figure together" wit
     exchange("cy", calculator.hide([]), ["80 01"])
 
     exchange("bob", calculator.show([5]), ["81 000000000000000a 00000005"])
-    exchange("ann", frame(next), ["83 000000000000000a 0000 0001 00000005 03 01 01 0035 0006"])
+    exchange("ann", calculator.next(), [
+      "83 000000000000000a 0000 0001 00000005 03 01 01 0035 0006",
+    ])
   })
 }
 
@@ -393,11 +389,13 @@ test "a device that asks gets the hidden objects, and one that's behind the net 
 
     exchange("bob", calculator.show([5]), ["81 000000000000000a 00000005"])
     for device in ["ann", "bob"] {
-      exchange(device, frame(next), ["83 000000000000000a 0000 0001 00000005 03 01 01 0035 0006"])
+      exchange(device, calculator.next(), [
+        "83 000000000000000a 0000 0001 00000005 03 01 01 0035 0006",
+      ])
     }
 
-    exchange("bob", frame("0b 00"), ["84"])
-    exchange("bob", frame(next), ["83 000000000000000a 0003 00000003 00000004 00000006 0000"])
+    exchange("bob", calculator.reveal_hidden(false), ["84"])
+    exchange("bob", calculator.next(), ["83 000000000000000a 0003 00000003 00000004 00000006 0000"])
 
     bob.send([
       calculator.hide([7, 7]),
@@ -408,20 +406,32 @@ test "a device that asks gets the hidden objects, and one that's behind the net 
     ])
     expect bob.device.answers[1..]
       == [:done(11, 7), :done(12, 7), :done(13, 3), :done(14, 8), :done(15, 8)]
-    exchange("ann", frame(next), ["83 000000000000000f 0000 0000"])
+    exchange("ann", calculator.next(), ["83 000000000000000f 0000 0000"])
   })
 }
 
 test "REVEAL always makes a figure due, and lasts through LOOK but not a new HELLO" with scenarios {
   with_server(() => {
     join(["ann"])
-    exchange("ann", frame(next) + frame("0b 00"), ["84", "83 0000000000000000 0000 0000"])
-    exchange("ann", frame("0b 01") + frame(add_point), ["84", "81 0000000000000001 00000001"])
-    exchange("ann", frame(next), ["83 0000000000000001 0000 0001 00000001 01 01 01 0037 0022"])
+    exchange("ann", calculator.next() + calculator.reveal_hidden(false), [
+      "84",
+      "83 0000000000000000 0000 0000",
+    ])
+    exchange("ann", calculator.reveal_hidden(true) + add_a_point, [
+      "84",
+      "81 0000000000000001 00000001",
+    ])
+    exchange("ann", calculator.next(), [
+      "83 0000000000000001 0000 0001 00000001 01 01 01 0037 0022",
+    ])
     exchange("ann", calculator.hide([1]), ["81 0000000000000002 00000001"])
-    exchange("ann", frame(next), ["83 0000000000000002 0000 0001 00000001 81 01 01 0037 0022"])
+    exchange("ann", calculator.next(), [
+      "83 0000000000000002 0000 0001 00000001 81 01 01 0037 0022",
+    ])
     exchange("ann", calculator.look(1, 0, 2), ["84"])
-    exchange("ann", frame(next), ["83 0000000000000002 0000 0001 00000001 81 01 01 0003 0001"])
+    exchange("ann", calculator.next(), [
+      "83 0000000000000002 0000 0001 00000001 81 01 01 0003 0001",
+    ])
 
     close("ann")
     exchange("ann", hello(), ["83 0000000000000002 0000 0000"])
@@ -431,9 +441,9 @@ test "REVEAL always makes a figure due, and lasts through LOOK but not a new HEL
 test "an object that's added hidden never reaches a device that's waiting" with scenarios {
   with_server(() => {
     join(["ann", "bob"])
-    exchange("bob", frame(next), [])
-    exchange("ann", frame("0a 01 00000007 fffffffe"), ["81 0000000000000001 00000001"])
-    exchange("bob", frame(next), ["83 0000000000000001 0000 0000"])
+    exchange("bob", calculator.next(), [])
+    exchange("ann", calculator.add_hidden(add_a_point), ["81 0000000000000001 00000001"])
+    exchange("bob", calculator.next(), ["83 0000000000000001 0000 0000"])
     exchange("ann", calculator.show([1]), ["81 0000000000000002 00000001"])
     exchange("bob", [], ["83 0000000000000002 0000 0001 00000001 01 01 01 0037 0022"])
   })
@@ -491,7 +501,7 @@ test "a point that's redefined on later ones follows them, until it's set free" 
       "00000003 06 01 02 001c 000c 004e 0020",
       "00000004 02 01 01 0035 0016",
     ].join(" ")
-    exchange("ann", frame(next), ["83 0000000000000007 0000 0003 {items}"])
+    exchange("ann", calculator.next(), ["83 0000000000000007 0000 0003 {items}"])
 
     ann.draw([calculator.move(6, 0, 30)])
     expect ann.device.revision == 8
@@ -557,7 +567,7 @@ test "a loop is refused, even through objects that are earlier, hidden or undefi
     var ann = Pupil("ann", centered)
     ann.put_a_corner_on_a_circle()
     ann.draw([calculator.move(8, 0, 0)])
-    exchange("ann", frame(next) + redefine_as_midpoint(8, 2, 3), ["82 03"])
+    exchange("ann", calculator.next() + redefine_as_midpoint(8, 2, 3), ["82 03"])
   })
 }
 
@@ -577,7 +587,7 @@ test "1000 points follow one drag when each is built on the next" with scenarios
 test "if two devices tie two points to each other at once, just one of them does" with scenarios {
   with_server(() => {
     join(["ann", "bob"])
-    _ = send("ann", frame(add_point) + frame(add_point))
+    _ = send("ann", add_a_point + add_a_point)
     requests = [("ann", redefine_as_midpoint(1, 2, 2)), ("bob", redefine_as_midpoint(2, 1, 1))]
     replies = simulate(only: [], () => tasks.map(requests, ((who, bytes)) => send(who, bytes)))
     expect replies == [frame("81 0000000000000003 00000001"), frame("82 03")]
@@ -588,10 +598,6 @@ test "if two devices tie two points to each other at once, just one of them does
 // The plane's origin is in the middle.
 const zoomed_out = Display { width: 320, height: 240, left: -16_000, top: 12_000, scale: 100 }
 
-fn Pupil.construct(edit self, definitions: [Definition]) {
-  @draw(definitions.map(definition => helpers.edit_frame(:add(definition))))
-}
-
 fn Pupil.expect_there_or_undefined(self, id: Int, pixel: calculator.Pixel) {
   expect (@strokes_of(id) else [[pixel]]) == [[pixel]]
 }
@@ -599,7 +605,7 @@ fn Pupil.expect_there_or_undefined(self, id: Int, pixel: calculator.Pixel) {
 test "a grid has six whole rings, and each later point is right or undefined" with scenarios {
   with_server(() => {
     var ann = Pupil("ann", zoomed_out), bob = Pupil("bob")
-    ann.construct(long_figures.grid(1000, 100))
+    ann.draw(adding(long_figures.grid(1000, 100)))
     expect ann.device.items.size == 809 and ann.device.undefined().all(id => id > 377)
     expect ann.device.pixel_of(5) == (164, 111) and ann.device.pixel_of(376) == (220, 114)
     for (id, x, y) in [(595, 121, 185), (598, 127, 193), (616, 187, 187), (808, 250, 111)] {
@@ -620,7 +626,7 @@ test "a grid has six whole rings, and each later point is right or undefined" wi
 test "a compass that's stepped around a circle is right or undefined, and returns" with scenarios {
   with_server(() => {
     var ann = Pupil("ann", centered)
-    ann.construct(long_figures.stepped_compass(28, 0, 110) + [:line(7, 135)])
+    ann.draw(adding(long_figures.stepped_compass(28, 0, 110)) + [calculator.add_line(7, 135)])
     for id in 7..=225 by 2 {
       pixel = (34, if id % 4 == 3 { 8 } else { 56 })
       ann.expect_there_or_undefined(id, pixel)
@@ -636,7 +642,7 @@ test "a compass that's stepped around a circle is right or undefined, and return
 test "all 1000 objects of a strip of triangles are defined" with scenarios {
   with_server(() => {
     var ann = Pupil("ann", zoomed_out)
-    ann.construct(long_figures.strip(40, 10))
+    ann.draw(adding(long_figures.strip(40, 10)))
     expect ann.device.undefined() == [] and ann.device.pixel_of(999) == (189, 21)
 
     ann.draw([calculator.move(2, -30, 20)])
@@ -839,7 +845,7 @@ test "a shutdown says goodbye to a connection that hasn't said hello" with scena
 }
 
 test "a shutdown says goodbye to a device that's partway through a frame" with scenarios {
-  start = each(hello()[..5], hello() + frame(add_point)[..5])
+  start = each(hello()[..5], hello() + add_a_point[..5])
   with_server(() => {
     _ = send("ann", start)
     since = checkpoint()
@@ -910,6 +916,6 @@ test "a full server turns a newcomer away, and a silent watcher keeps its place"
     join(["ann"])
     wait(10m)
     expect write_bytes("bob", hello(), 30s).bytes() == frame("80 02")
-    expect send("ann", frame(add_point)) == frame("81 0000000000000001 00000001")
+    expect send("ann", add_a_point) == frame("81 0000000000000001 00000001")
   })
 }

@@ -51,6 +51,11 @@ fn written(request: Request) -> List<u8> {
   }
 }
 
+test "a calculator writes its HELLO just as PROTOCOL.md lays it out" {
+  expect Calculator { width: 96, height: 64 }.hello(-48, 32, 1)
+    == frame("01 47454f31 0060 0040 ffffffd0 00000020 00000001")
+}
+
 test "any request is read as a calculator wrote it, whatever follows it" (
   request: Request,
   rest: List<u8>,

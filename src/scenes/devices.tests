@@ -1,5 +1,9 @@
 // What the scenes share. A scene runs the real main on a simulated network and clock.
 //
+// Write each request with `calculator`, whose bytes request.tests checks. Only a frame that it
+// can't write, such as a malformed one, is in hexadecimal. The figures in long_figures.tests are
+// Definitions, since the model reads them too, and `helpers.adding` turns those into requests.
+//
 // A scene that's about the figure uses a Pupil, which reads its replies into a picture. One that's
 // about the exact replies uses `send` or `exchange`, and writes those replies in hexadecimal.
 import server/scenarios { write_bytes }
@@ -22,6 +26,9 @@ fn Display.blank(self) -> Calculator { Calculator { width: @width, height: @heig
 pub fn hello(display: Display = centered) -> List<u8> {
   display.blank().hello(display.left, display.top, display.scale)
 }
+
+// For a scene that just needs an edit. On the centered display, its pixel is (0x37, 0x22).
+pub const add_a_point: List<u8> = calculator.add_point(7, -2)
 
 // Sends bytes on the named connection, and returns what arrives within a second.
 pub fn send(connection: Str, bytes: [u8]) -> List<u8> { write_bytes(connection, bytes, 1s).bytes() }
