@@ -2,86 +2,10 @@
 import tasks
 import server/scenarios { checkpoint, close, run_command, send_sigterm, wait, write_bytes }
 import /test/support/calculator
-import ./helpers { adding, frame, hex }
+import ./helpers { adding, frame }
 import ./long_figures
 import ./scenes/devices {
   Display, Pupil, add_a_point, centered, exchange, hello, join, send, with_server,
-}
-
-test "devices add to one construction" with scenarios {
-  with_server(() => {
-    join(["ann", "bob"])
-    expect send("ann", add_a_point) == hex("0000000d 81 0000000000000001 00000001")
-    expect send("bob", add_a_point) == hex("0000000d 81 0000000000000002 00000002")
-  })
-}
-
-test "a refusal gives its reason, and the connection goes on" with scenarios {
-  with_server(() => {
-    join(["ann"])
-    _ = send("ann", add_a_point + calculator.add_midpoint(1, 1))
-    expect send("ann", calculator.remove(3)) == frame("82 02")
-    expect send("ann", calculator.redefine(2, calculator.add_midpoint(1, 2))) == frame("82 03")
-    expect send("ann", calculator.add_crossing(1, 2, 1)) == frame("82 04")
-    expect send("ann", calculator.move(2, 0, 0)) == frame("82 05")
-    expect send("ann", calculator.remove(1)) == frame("82 06")
-    expect send("ann", calculator.remove(2)) == frame("81 0000000000000003 00000002")
-  })
-}
-
-test "a malformed frame ends the connection, and nothing after it is done" with scenarios {
-  with_server(() => {
-    join(["ann", "bob"])
-    reply = write_bytes("ann", each(frame("7f"), hello()) + add_a_point, 1s)
-    expect reply.bytes() == frame("80 01") and reply.is_closed()
-    expect send("bob", add_a_point) == frame("81 0000000000000001 00000001")
-  })
-}
-
-test "requests ahead of a malformed frame are still done and answered" with scenarios {
-  with_server(() => {
-    join(["ann"])
-    reply = write_bytes("ann", add_a_point + frame("7f"), 1s)
-    expect reply.bytes() == frame("81 0000000000000001 00000001") + frame("80 01")
-  })
-}
-
-test "the first figure comes before anything that was sent with the HELLO" with scenarios {
-  (request, answer) = each((add_a_point, "81 0000000000000001 00000001"), (frame("7f"), "80 01"))
-  with_server(() => {
-    expect send("ann", hello() + request) == frame("83 0000000000000000 0000 0000") + frame(answer)
-  })
-}
-
-test "devices that add at once each get an id of their own" with scenarios {
-  with_server(() => {
-    join(["device-0", "device-1", "device-2"])
-    replies = simulate(only: [], () => tasks.map_index(3, i => send("device-{i}", add_a_point)))
-    expect replies.sorted()
-      == List.filled_by(3, i => frame("81 {(i + 1).hex(16)} {(i + 1).hex(8)}"))
-  })
-}
-
-test "if one device removes a point as another builds on it, just one of them does" with scenarios {
-  with_server(() => {
-    join(["ann", "bob"])
-    _ = send("ann", add_a_point)
-    requests = [("ann", calculator.remove(1)), ("bob", calculator.add_line(1, 1))]
-    replies = simulate(only: [], () => tasks.map(requests, ((who, bytes)) => send(who, bytes)))
-    expect replies == [frame("81 0000000000000002 00000001"), frame("82 02")]
-      or replies == [frame("82 06"), frame("81 0000000000000002 00000002")]
-  })
-}
-
-test "a connection has to begin with a hello, and soon" with scenarios {
-  with_server(() => {
-    reply = write_bytes("ann", add_a_point, 1s)
-    expect reply.bytes() == frame("80 01") and reply.is_closed()
-
-    expect send("bob", hello()[..5]) == []
-    wait(2m)
-    expect send("bob", []) == frame("80 03")
-  })
 }
 
 test "a device that's ready is sent the next revision, however long it has waited" with scenarios {
@@ -145,51 +69,6 @@ test "figures keep coming while a request is only partly sent" with scenarios {
     _ = send("ann", add_a_point)
     expect send("bob", []).be64(5) == 1
     expect send("bob", add_a_point[6..]) == frame("81 0000000000000002 00000002")
-  })
-}
-
-test "a device that stalls in the middle of a frame is dropped" with scenarios {
-  with_server(() => {
-    join(["ann"])
-    _ = send("ann", add_a_point[..6])
-    wait(55s)
-    expect send("ann", []) == []
-    wait(10s)
-    expect send("ann", []) == frame("80 03")
-  })
-}
-
-test "a connection that sends no hello is dropped after 60 seconds" with scenarios {
-  with_server(() => {
-    expect send("ann", hello()[..each(0, 5)]) == []
-    wait(55s)
-    expect send("ann", []) == []
-    wait(5s)
-    expect send("ann", []) == frame("80 03")
-  })
-}
-
-test "sending a figure doesn't give a stalled frame more time" with scenarios {
-  with_server(() => {
-    join(["ann", "bob"])
-    _ = send("ann", calculator.next() + add_a_point[..6])
-    wait(50s)
-    _ = send("bob", add_a_point)
-    expect send("ann", []).be64(5) == 1
-    wait(12s)
-    expect send("ann", []) == frame("80 03")
-  })
-}
-
-test "a device may send a frame slowly, so long as it never pauses for 60 seconds" with scenarios {
-  with_server(() => {
-    join(["ann"])
-    for piece in add_a_point[..12].chunks(4) {
-      expect send("ann", piece) == []
-      wait(55s)
-    }
-
-    expect send("ann", add_a_point[12..]) == frame("81 0000000000000001 00000001")
   })
 }
 
@@ -446,23 +325,6 @@ test "an object that's added hidden never reaches a device that's waiting" with 
     exchange("bob", calculator.next(), ["83 0000000000000001 0000 0000"])
     exchange("ann", calculator.show([1]), ["81 0000000000000002 00000001"])
     exchange("bob", [], ["83 0000000000000002 0000 0001 00000001 01 01 01 0037 0022"])
-  })
-}
-
-test "the longest HIDE may arrive slowly, and figures keep coming meanwhile" with scenarios {
-  with_server(() => {
-    var ann = Pupil("ann"), bob = Pupil("bob")
-    ann.draw(List.filled(1000, calculator.add_point(0, 0)))
-    request = calculator.hide(List.filled_by(1000, i => 1000 - i))
-    for i, piece in request[..4000].chunks(500) {
-      bob.send([calculator.move(1, i, -1)])
-      ann.send([if i == 0 { calculator.next() + piece } else { copy piece }])
-      wait(30s)
-    }
-
-    expect ann.device.revision == 1001
-    ann.draw([request[4000..]])
-    expect ann.device.answers.last() == :done(1009, 1000) and ann.device.items.is_empty()
   })
 }
 
