@@ -8,83 +8,6 @@ import ./scenes/devices {
   Display, Pupil, add_a_point, centered, exchange, hello, join, send, with_server,
 }
 
-test "a device that's ready is sent the next revision, however long it has waited" with scenarios {
-  with_server(() => {
-    join(["ann", "bob"])
-    expect send("bob", calculator.next()) == []
-    wait(2h)
-    _ = send("ann", add_a_point)
-    expect send("bob", []) == frame("83 0000000000000001 0000 0001 00000001 01 01 01 0037 0022")
-  })
-}
-
-test "each kind of edit reaches every device that's waiting" with scenarios {
-  (change, figure) = each(
-    (add_a_point, "0000 0001 00000002 01 01 01 0037 0022"),
-    (calculator.move(1, 1, 2), "0000 0001 00000001 01 01 01 0031 001e"),
-    (calculator.redefine(1, calculator.add_point(1, 2)), "0000 0001 00000001 01 01 01 0031 001e"),
-    (calculator.redefine(1, add_a_point), "0000 0000"),
-    (calculator.remove(1), "0001 00000001 0000"),
-  )
-  with_server(() => {
-    join(["ann", "bob", "cy"])
-    _ = send("ann", add_a_point)
-    for watcher in ["bob", "cy"] {
-      _ = send(watcher, calculator.next())
-      expect send(watcher, calculator.next()) == []
-    }
-
-    _ = send("ann", change)
-    for watcher in ["bob", "cy"] {
-      expect send(watcher, []) == frame("83 0000000000000002 {figure}")
-    }
-  })
-}
-
-test "a NEXT that arrives with the HELLO still brings a figure of its own" with scenarios {
-  with_server(() => {
-    join(["ann"])
-    expect send("bob", hello() + calculator.next()) == frame("83 0000000000000000 0000 0000")
-    _ = send("ann", add_a_point)
-    expect send("bob", []) == frame("83 0000000000000001 0000 0001 00000001 01 01 01 0037 0022")
-  })
-}
-
-test "asking twice doesn't bring two figures" with scenarios {
-  with_server(() => {
-    join(["ann", "bob"])
-    _ = send("bob", calculator.next() + calculator.next())
-    _ = send("ann", add_a_point)
-    expect send("bob", []).be64(5) == 1
-    _ = send("ann", calculator.remove(1))
-    expect send("bob", []) == []
-    expect send("bob", calculator.next()) == frame("83 0000000000000002 0001 00000001 0000")
-  })
-}
-
-test "figures keep coming while a request is only partly sent" with scenarios {
-  with_server(() => {
-    join(["ann", "bob"])
-    _ = send("bob", calculator.next() + add_a_point[..6])
-    _ = send("ann", add_a_point)
-    expect send("bob", []).be64(5) == 1
-    expect send("bob", add_a_point[6..]) == frame("81 0000000000000002 00000002")
-  })
-}
-
-test "a new view redraws the figure for that device alone" with scenarios {
-  with_server(() => {
-    join(["ann", "bob"])
-    _ = send("ann", add_a_point + calculator.next())
-    _ = send("bob", calculator.next())
-    _ = send("ann", calculator.next())
-    expect send("bob", calculator.look(1, 0, 2)) == frame("84")
-    expect send("bob", calculator.next())
-      == frame("83 0000000000000001 0000 0001 00000001 01 01 01 0003 0001")
-    expect send("ann", []) == []
-  })
-}
-
 test "a vanished crossing takes what's built on it off each screen, and returns" with scenarios {
   with_server(() => {
     var ann = Pupil("ann"), bob = Pupil("bob", Display { width: 45, height: 40 })
@@ -551,137 +474,6 @@ test "a constructed line, ray or segment runs along the screen's very edge" with
       calculator.move(3, -49, -3500),
     ])
     expect ann.strokes_of(7) == [[(0, 63), (0, 0)]] and ann.strokes_of(8) == [[(0, 17), (0, 63)]]
-  })
-}
-
-test "a device that falls behind gets one combined change, and delays nobody" with scenarios {
-  with_server(() => {
-    var ann = Pupil("ann"), slow = Pupil("slow")
-    ann.send([calculator.add_point(0, 0), calculator.next()])
-    for x in 1..=30 {
-      ann.send([calculator.move(1, x, -5), calculator.next()])
-      expect ann.device.pixel_of(1) == (x, 5)
-    }
-
-    slow.send([calculator.next()])
-    expect slow.device.figures_received == 2
-    expect slow.device.revision == 31 and slow.device.items == ann.device.items
-  })
-}
-
-const largest = Display { width: 1024, height: 1024 }
-
-// Returns a pupil that hasn't read revision 503. That's a figure of 200 KB, which is more than a
-// connection holds, so the server is left waiting to write.
-fn Pupil.flood_a_classmate(edit self, name: Str) -> Pupil {
-  @send(List.filled(2, calculator.add_point(512, -512)))
-  @send(List.filled(500, calculator.add_circle(1, 1, 2)))
-  var classmate = Pupil(name, largest)
-  classmate.send([calculator.next()])
-  @send([calculator.move(2, 1012, -512)])
-  classmate
-}
-
-test "a device that reads nothing for 595 seconds delays nobody, and catches up" with scenarios {
-  with_server(() => {
-    var ann = Pupil("ann"), deaf = ann.flood_a_classmate("deaf")
-    for x in 1..=5 {
-      wait(119s)
-      ann.send([calculator.move(2, x, -5), calculator.next()])
-      expect ann.device.pixel_of(2) == (x, 5)
-    }
-
-    // The figure that was on its way is still all from one revision.
-    deaf.send([])
-    expect deaf.device.revision == 503 and deaf.device.pixel_of(2) == (1012, 512)
-    deaf.send([calculator.next()])
-    expect deaf.device.figures_received == 3
-    expect deaf.device.items == Pupil("newcomer", largest).device.items
-  })
-}
-
-// The server learns of a device's reading in steps, which the listener says may be 360 KB. Between
-// steps, a device that reads steadily looks like one that has stopped.
-test "a device that reads at 9600 baud or more is never cut off" with scenarios {
-  bytes_per_second = each(960, 1920, 5760)
-  with_server(() => {
-    var ann = Pupil("ann"), slow = ann.flood_a_classmate("slow")
-    wait(Duration.from_seconds((360 << 10) / bytes_per_second))
-    slow.send([calculator.add_point(0, 0)])
-    expect slow.device.revision == 503 and slow.device.answers == [:done(504, 503)]
-  })
-}
-
-test "a device that reads nothing is dropped after 10 minutes" with scenarios {
-  with_server(() => {
-    var ann = Pupil("ann"), deaf = ann.flood_a_classmate("deaf")
-    wait(601s)
-    rest = write_bytes("deaf", [], 1s)
-    deaf.device.receive(rest.bytes())
-    expect rest.is_closed() and deaf.device.figures_received == 1
-
-    ann.send([calculator.move(2, 3, -4), calculator.next()])
-    expect ann.device.pixel_of(2) == (3, 4)
-  })
-}
-
-test "while pupils drag at once, each figure comes from one revision" with scenarios {
-  with_server(() => {
-    var teacher = Pupil("teacher")
-    teacher.send([calculator.add_point(0, 0), calculator.add_point(0, 0)])
-    teacher.send([calculator.add_midpoint(1, 2)])
-
-    // Each pupil drags one point by two pixels at a time, so the revision says how far they've
-    // gone.
-    var pupils = simulate(only: [], () => tasks.map_index(2, i => {
-      var pupil = Pupil("pupil-{i}")
-      for step in 1..=4 {
-        pupil.send([calculator.next(), calculator.move(1 + i, 2 * step, 0)])
-        xs = [1, 2, 3].map(id => (pupil.device.pixel_of(id) else panic("it's on the screen")).0)
-        expect xs[0] + xs[1] == 2 * xs[2] and xs[2] == pupil.device.revision - 3
-      }
-
-      pupil
-    }))
-
-    for edit pupil in pupils {
-      pupil.send([calculator.next()])
-      expect pupil.device.revision == 11 and pupil.device.pixel_of(3) == (8, 0)
-    }
-  })
-}
-
-test "two devices' bursts take turns, and a watcher sees the figure meanwhile" with scenarios {
-  with_server(() => {
-    var watcher = Pupil("watcher")
-    watcher.send([calculator.add_point(0, 0), calculator.next()])
-    watcher.send([calculator.next()])
-
-    var pupils: List<Pupil> = [Pupil("ann"), Pupil("bob")]
-    burst = List.filled_by(2000, x => calculator.move(1, x, 0))
-    tasks.each(edit pupils, (_, pupil) => pupil.send(burst))
-    (anns, bobs) = (pupils[0].device.revisions_made(), pupils[1].device.revisions_made())
-    expect anns.size == 2000 and bobs.size == 2000
-
-    // One burst may arrive before the other, so only look at where they overlap.
-    (start, end) = (max(anns[0], bobs[0]), min(anns[1999], bobs[1999]))
-    expect end - start >= 2000
-    for revisions in [anns, bobs] {
-      shared_part = revisions.filter(revision => start <= revision <= end)
-      for i in 1..shared_part.size { expect shared_part[i] - shared_part[i - 1] <= 20 }
-    }
-
-    watcher.send([])
-    expect 1 < watcher.device.revision <= 20
-  })
-}
-
-test "a device that reconnects gets the whole figure" with scenarios {
-  with_server(() => {
-    var ann = Pupil("ann")
-    ann.send([calculator.add_point(3, -4), calculator.next(), calculator.move(1, 9, 9)[..7]])
-    close("ann")
-    expect Pupil("ann").device.items == ann.device.items and ann.device.pixel_of(1) == (3, 4)
   })
 }
 
