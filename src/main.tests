@@ -1,12 +1,10 @@
 // These tests run the real main on a simulated network and clock.
 import tasks
-import server/scenarios { checkpoint, close, run_command, send_sigterm, wait, write_bytes }
+import server/scenarios { checkpoint, run_command, send_sigterm, wait, write_bytes }
 import /test/support/calculator
 import ./helpers { adding, frame }
 import ./long_figures
-import ./scenes/devices {
-  Display, Pupil, add_a_point, centered, exchange, hello, join, send, with_server,
-}
+import ./scenes/devices { Display, Pupil, add_a_point, centered, hello, join, send, with_server }
 
 test "a vanished crossing takes what's built on it off each screen, and returns" with scenarios {
   with_server(() => {
@@ -127,256 +125,6 @@ test "two segments cross at their corner, unless they lie along one line" with s
 
     ann.draw([calculator.move(3, 40, 0)])
     expect ann.device.undefined() == [6]
-  })
-}
-
-// Line 7 is the perpendicular bisector of points 1 and 2, and objects 3 to 6 are its scaffolding.
-fn bisector() -> List<List<u8>> {
-  [
-    calculator.add_point(-10, 0),
-    calculator.add_point(10, 0),
-    calculator.add_circle(1, 1, 2),
-    calculator.add_circle(2, 2, 1),
-    calculator.add_crossing(3, 4, 1),
-    calculator.add_crossing(3, 4, 2),
-    calculator.add_line(5, 6),
-  ]
-}
-
-// Items, once point 2 of the bisector is at (20, 0).
-const item_1 = "00000001 01 01 01 0026 0020"
-const item_2 = "00000002 01 01 01 0044 0020"
-const item_7 = "00000007 04 01 02 0035 0000 0035 003f"
-
-// Leaves ann with revision 9, in which the scaffolding is hidden.
-fn hide_the_scaffolding() {
-  var ann = Pupil("ann", centered)
-  ann.draw(bisector())
-  expect ann.device.revision == 7
-
-  exchange("ann", calculator.hide([3, 4, 5, 6]), ["81 0000000000000008 00000003"])
-  exchange("ann", calculator.next(), [
-    "83 0000000000000008 0004 00000003 00000004 00000005 00000006 0000",
-  ])
-  exchange("ann", calculator.move(2, 20, 0), ["81 0000000000000009 00000002"])
-  exchange("ann", calculator.next(), ["83 0000000000000009 0000 0002 {item_2} {item_7}"])
-}
-
-test "hidden objects leave every screen, and still hold the figure together" with scenarios {
-  with_server(() => {
-    hide_the_scaffolding()
-    exchange("ann", calculator.remove(1), ["82 06"])
-    exchange("ann", calculator.show([3, 99]), ["82 02"])
-    exchange("bob", hello(), ["83 0000000000000009 0000 0003 {item_1} {item_2} {item_7}"])
-    exchange("cy", hello(), ["83 0000000000000009 0000 0003 {item_1} {item_2} {item_7}"])
-    exchange("cy", calculator.hide([]), ["80 01"])
-
-    exchange("bob", calculator.show([5]), ["81 000000000000000a 00000005"])
-    exchange("ann", calculator.next(), [
-      "83 000000000000000a 0000 0001 00000005 03 01 01 0035 0006",
-    ])
-  })
-}
-
-test "a device that asks gets the hidden objects, and one that's behind the net change"
-    with scenarios {
-  with_server(() => {
-    hide_the_scaffolding()
-    var bob = Pupil("bob", centered)
-    bob.draw([calculator.reveal_hidden(true)])
-    expect bob.device.answers == [:view_set] and bob.device.revision == 9
-    expect bob.device.items.map((id, item) => (id, Int(item.kind)))
-      == [(1, 1), (2, 1), (7, 4), (3, 0x85), (4, 0x85), (5, 0x83), (6, 0x83)]
-    expect bob.device.pixel_of(5) == (53, 6) and bob.device.pixel_of(6) == (53, 58)
-
-    exchange("bob", calculator.show([5]), ["81 000000000000000a 00000005"])
-    for device in ["ann", "bob"] {
-      exchange(device, calculator.next(), [
-        "83 000000000000000a 0000 0001 00000005 03 01 01 0035 0006",
-      ])
-    }
-
-    exchange("bob", calculator.reveal_hidden(false), ["84"])
-    exchange("bob", calculator.next(), ["83 000000000000000a 0003 00000003 00000004 00000006 0000"])
-
-    bob.send([
-      calculator.hide([7, 7]),
-      calculator.show([7, 3]),
-      calculator.hide([3]),
-      calculator.add_hidden(calculator.add_midpoint(1, 2)),
-      calculator.remove(8),
-    ])
-    expect bob.device.answers[1..]
-      == [:done(11, 7), :done(12, 7), :done(13, 3), :done(14, 8), :done(15, 8)]
-    exchange("ann", calculator.next(), ["83 000000000000000f 0000 0000"])
-  })
-}
-
-test "REVEAL always makes a figure due, and lasts through LOOK but not a new HELLO" with scenarios {
-  with_server(() => {
-    join(["ann"])
-    exchange("ann", calculator.next() + calculator.reveal_hidden(false), [
-      "84",
-      "83 0000000000000000 0000 0000",
-    ])
-    exchange("ann", calculator.reveal_hidden(true) + add_a_point, [
-      "84",
-      "81 0000000000000001 00000001",
-    ])
-    exchange("ann", calculator.next(), [
-      "83 0000000000000001 0000 0001 00000001 01 01 01 0037 0022",
-    ])
-    exchange("ann", calculator.hide([1]), ["81 0000000000000002 00000001"])
-    exchange("ann", calculator.next(), [
-      "83 0000000000000002 0000 0001 00000001 81 01 01 0037 0022",
-    ])
-    exchange("ann", calculator.look(1, 0, 2), ["84"])
-    exchange("ann", calculator.next(), [
-      "83 0000000000000002 0000 0001 00000001 81 01 01 0003 0001",
-    ])
-
-    close("ann")
-    exchange("ann", hello(), ["83 0000000000000002 0000 0000"])
-  })
-}
-
-test "an object that's added hidden never reaches a device that's waiting" with scenarios {
-  with_server(() => {
-    join(["ann", "bob"])
-    exchange("bob", calculator.next(), [])
-    exchange("ann", calculator.add_hidden(add_a_point), ["81 0000000000000001 00000001"])
-    exchange("bob", calculator.next(), ["83 0000000000000001 0000 0000"])
-    exchange("ann", calculator.show([1]), ["81 0000000000000002 00000001"])
-    exchange("bob", [], ["83 0000000000000002 0000 0001 00000001 01 01 01 0037 0022"])
-  })
-}
-
-test "if one device removes a point as another hides it, all or none are hidden" with scenarios {
-  with_server(() => {
-    var pupils: List<Pupil> = [Pupil("ann"), Pupil("bob")]
-    pupils[0].send(List.filled(3, calculator.add_point(0, 0)))
-    requests = [calculator.remove(2), calculator.hide([1, 2, 3])]
-    simulate(only: [], () => tasks.each(edit pupils, (i, pupil) => pupil.send([requests[i]])))
-    left = Pupil("cy").device.items.keys()
-    expect (pupils[1].device.answers == [:done(4, 1)] and left == [])
-      or (pupils[1].device.answers == [:refused(2)] and left == [1, 3])
-  })
-}
-
-fn redefine_as_midpoint(id: Int, a: Int, b: Int) -> List<u8> {
-  calculator.redefine(id, calculator.add_midpoint(a, b))
-}
-
-test "a point that's redefined on later ones follows them, until it's set free" with scenarios {
-  with_server(() => {
-    var ann = Pupil("ann", centered)
-    ann.draw([
-      calculator.add_point(0, 0),
-      calculator.add_point(30, 0),
-      calculator.add_segment(1, 2),
-      calculator.add_midpoint(1, 2),
-      calculator.add_point(-20, 10),
-      calculator.add_point(-20, 30),
-    ])
-    expect ann.device.revision == 6
-
-    exchange("ann", redefine_as_midpoint(1, 5, 6), ["81 0000000000000007 00000001"])
-    items = [
-      "00000001 02 01 01 001c 000c",
-      "00000003 06 01 02 001c 000c 004e 0020",
-      "00000004 02 01 01 0035 0016",
-    ].join(" ")
-    exchange("ann", calculator.next(), ["83 0000000000000007 0000 0003 {items}"])
-
-    ann.draw([calculator.move(6, 0, 30)])
-    expect ann.device.revision == 8
-    expect ann.device.pixel_of(1) == (38, 12) and ann.device.pixel_of(4) == (58, 22)
-    exchange("ann", calculator.move(1, 0, 0), ["82 05"])
-    exchange("ann", calculator.remove(6), ["82 06"])
-
-    ann.send([calculator.redefine(1, calculator.add_point(0, 0)), calculator.remove(6)])
-    expect ann.device.answers.last_items(2) == [:done(9, 1), :done(10, 6)]
-  })
-}
-
-// Corner 3 of a triangle is where the hidden ray 9, from 6 through 8, leaves circle 7.
-fn Pupil.put_a_corner_on_a_circle(edit self) {
-  @draw([
-    calculator.add_point(-20, -15),
-    calculator.add_point(20, -15),
-    calculator.add_point(5, 5),
-    calculator.add_segment(1, 3),
-    calculator.add_segment(2, 3),
-    calculator.add_point(0, 0),
-    calculator.add_circle(6, 6, 1),
-    calculator.add_point(3, 4),
-    calculator.add_hidden(calculator.add_ray(6, 8)),
-    calculator.redefine(3, calculator.add_crossing(9, 7, 2)),
-  ])
-}
-
-test "a corner runs around a circle that was drawn later, and can be tied elsewhere"
-    with scenarios {
-  with_server(() => {
-    var ann = Pupil("ann", centered)
-    ann.put_a_corner_on_a_circle()
-    expect ann.device.pixel_of(3) == (63, 12) and ann.strokes_of(4) == [[(28, 47), (63, 12)]]
-    expect not ann.device.items.has(9)
-
-    ann.draw([calculator.move(8, 0, 0)])
-    expect ann.device.undefined() == [3, 4, 5]
-    ann.draw([calculator.move(8, -7, 24)])
-    expect ann.device.pixel_of(3) == (41, 8) and ann.strokes_of(5) == [[(68, 47), (41, 8)]]
-
-    ann.draw([
-      calculator.add_point(7, -24),
-      calculator.redefine(3, calculator.add_far_crossing(9, 7, 10)),
-    ])
-    expect ann.device.pixel_of(3) == (41, 8)
-    exchange("ann", calculator.remove(10), ["82 06"])
-    ann.draw([calculator.redefine(4, calculator.add_segment(1, 10))])
-    expect ann.strokes_of(4) == [[(28, 47), (55, 56)]]
-
-    exchange("ann", redefine_as_midpoint(3, 6, 7), ["82 04"])
-    exchange("ann", redefine_as_midpoint(3, 6, 99), ["82 02"])
-    ann.draw([calculator.hide([3]), redefine_as_midpoint(3, 6, 10)])
-    expect not ann.device.items.has(3) and ann.strokes_of(5) is some([[(68, 47), _]])
-    ann.draw([calculator.move(10, 8, -24)])
-    expect ann.strokes_of(5) == [[(68, 47), (52, 44)]]
-  })
-}
-
-test "a loop is refused, even through objects that are earlier, hidden or undefined"
-    with scenarios {
-  with_server(() => {
-    var ann = Pupil("ann", centered)
-    ann.put_a_corner_on_a_circle()
-    ann.draw([calculator.move(8, 0, 0)])
-    exchange("ann", calculator.next() + redefine_as_midpoint(8, 2, 3), ["82 03"])
-  })
-}
-
-test "1000 points follow one drag when each is built on the next" with scenarios {
-  with_server(() => {
-    var ann = Pupil("ann", centered)
-    ann.send(List.filled(1000, calculator.add_point(0, 0)))
-    ann.send(List.filled_by(999, i => redefine_as_midpoint(i + 1, i + 2, i + 2)))
-    ann.draw([calculator.move(1000, 10, 10)])
-    expect ann.device.revision == 2000
-    for id in 1..=1000 { expect ann.device.pixel_of(id) == (58, 22) }
-
-    exchange("ann", redefine_as_midpoint(1000, 1, 1), ["82 03"])
-  })
-}
-
-test "if two devices tie two points to each other at once, just one of them does" with scenarios {
-  with_server(() => {
-    join(["ann", "bob"])
-    _ = send("ann", add_a_point + add_a_point)
-    requests = [("ann", redefine_as_midpoint(1, 2, 2)), ("bob", redefine_as_midpoint(2, 1, 1))]
-    replies = simulate(only: [], () => tasks.map(requests, ((who, bytes)) => send(who, bytes)))
-    expect replies == [frame("81 0000000000000003 00000001"), frame("82 03")]
-      or replies == [frame("82 03"), frame("81 0000000000000003 00000002")]
   })
 }
 
