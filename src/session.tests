@@ -172,7 +172,7 @@ fn Device.check(edit self, construction: Construction) {
 test "each device is sent just what the protocol says, in any lesson" (lesson: Lesson)
     with scenarios {
   // A long search damages bytes in transit, and the calculator is meant to panic at those. The
-  // scenes in main.tests still try the server with them.
+  // scenes that have no calculator still try the server with them.
   run_as_written()
 
   scenarios.run(main.main, settings: ["--listen", "127.0.0.1:8090"], () => {
