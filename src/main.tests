@@ -4,7 +4,7 @@ import tasks
 import server/scenarios { checkpoint, run_command, send_sigterm, wait, write_bytes }
 import /test/support/calculator
 import ./helpers { frame }
-import ./scenes/devices { Pupil, add_a_point, hello, join, send, with_server }
+import ./scenes/devices { Pupil, add_a_point, exchange, hello, join, send, with_server }
 
 test "the exit code tells a port that's in use from a bad option" with scenarios {
   (arguments, code) = each(("--listen 127.0.0.1:8090", 1), ("--listen nowhere", 2), ("", 2))
@@ -12,12 +12,12 @@ test "the exit code tells a port that's in use from a bad option" with scenarios
 }
 
 // The real limit depends on the machine's memory.
-fn main_with_one_seat() -> u8 {
+fn main_with_seats(seats: Int) -> u8 {
   with Classroom = classroom.new() {
     _ = listener.serve(
       "127.0.0.1",
       8090,
-      listener.Options { ..session.options, max_connections: 1 },
+      listener.Options { ..session.options, max_connections: seats },
       _ => {},
       connection => session.handle_connection(edit connection),
       session.send_goodbye,
@@ -28,12 +28,35 @@ fn main_with_one_seat() -> u8 {
 }
 
 test "a full server turns a newcomer away, and a silent watcher keeps its place" with scenarios {
-  scenarios.run(main_with_one_seat, () => {
-    join(["ann"])
-    wait(10m)
-    expect write_bytes("bob", hello(), 30s).bytes() == frame("80 02")
-    expect send("ann", add_a_point) == frame("81 0000000000000001 00000001")
-  })
+  scenarios.run(
+    () => main_with_seats(1),
+    () => {
+      join(["ann"])
+      wait(10m)
+      expect write_bytes("bob", hello(), 30s).bytes() == frame("80 02")
+      expect send("ann", add_a_point) == frame("81 0000000000000001 00000001")
+    },
+  )
+}
+
+test "a full server gives a newcomer the place of a connection that has sent nothing"
+    with scenarios {
+  scenarios.run(
+    () => main_with_seats(3),
+    () => {
+      join(["ann", "bob"])
+      exchange("silent", [], [])
+      wait(9s)  // That exchange took the first of its 10 seconds.
+      join(["cy"])
+      farewell = write_bytes("silent", [], 1s)
+      expect farewell.bytes() == frame("80 02") and farewell.is_closed()
+
+      expect write_bytes("dee", hello(), 30s).bytes() == frame("80 02")
+      for i, device in ["ann", "bob", "cy"] {
+        exchange(device, add_a_point, ["81 {(i + 1).hex(16)} {(i + 1).hex(8)}"])
+      }
+    },
+  )
 }
 
 test "a shutdown says goodbye, and doesn't wait for an idle device" with scenarios {

@@ -166,3 +166,22 @@ test "a constructed line, ray or segment runs along the screen's very edge" with
     expect ann.strokes_of(7) == [[(0, 63), (0, 0)]] and ann.strokes_of(8) == [[(0, 17), (0, 63)]]
   })
 }
+
+test "a segment across the whole plane is drawn on the smallest screens" with scenarios {
+  (least, most) = (-2_147_483_648, 2_147_483_647)
+  two_by_two = Display { width: 2, height: 2, left: least, top: most, scale: 4_294_967_295 }
+  with_server(() => {
+    var ann = Pupil("ann", two_by_two)
+    ann.draw([
+      calculator.add_point(least, most),
+      calculator.add_point(most, least),
+      calculator.add_segment(2, 1),
+    ])
+    expect ann.device.pixel_of(1) == (0, 0) and ann.device.pixel_of(2) == (1, 1)
+    expect ann.strokes_of(3) == [[(1, 1), (0, 0)]]
+
+    bob = Pupil("bob", Display { ..two_by_two, width: 1, height: 1 })
+    expect bob.device.pixel_of(1) == (0, 0) and bob.strokes_of(2) == []
+    expect bob.strokes_of(3) == [[(0, 0), (0, 0)]]
+  })
+}

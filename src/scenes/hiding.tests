@@ -1,8 +1,8 @@
 // HIDE, SHOW, ADD HIDDEN and REVEAL.
 import tasks
 import server/scenarios { close }
-import /test/support/calculator
-import ./devices { Pupil, add_a_point, centered, exchange, hello, join, with_server }
+import /test/support/calculator { Item }
+import ./devices { Display, Pupil, add_a_point, centered, exchange, hello, join, with_server }
 
 // Line 7 is the perpendicular bisector of points 1 and 2, and objects 3 to 6 are its scaffolding.
 fn bisector() -> List<List<u8>> {
@@ -122,6 +122,27 @@ test "an object that's added hidden never reaches a device that's waiting" with 
     exchange("bob", calculator.next(), ["83 0000000000000001 0000 0000"])
     exchange("ann", calculator.show([1]), ["81 0000000000000002 00000001"])
     exchange("bob", [], ["83 0000000000000002 0000 0001 00000001 01 01 01 0037 0022"])
+  })
+}
+
+test "a hidden object that's undefined, and then returns, only reaches a device with REVEAL on"
+    with scenarios {
+  with_server(() => {
+    var ann = Pupil("ann", Display { scale: 100 }), bob = Pupil("bob", Display { scale: 100 })
+    bob.send([calculator.reveal_hidden(true)])
+    ann.draw([
+      calculator.add_point(0, 0),
+      calculator.add_point(0, 0),
+      calculator.add_hidden(calculator.add_line(1, 2)),
+    ])
+    bob.draw([])
+    expect bob.device.items.get(3) == Item { kind: 0x84, strokes: none }
+    expect ann.device.revision == 3 and ann.device.items.keys() == [1, 2]
+
+    ann.draw([calculator.move(2, 1000, 0)])
+    bob.draw([])
+    expect bob.device.items.get(3) == Item { kind: 0x84, strokes: [[(0, 0), (95, 0)]] }
+    expect ann.device.revision == 4 and ann.device.items.keys() == [1, 2]
   })
 }
 
