@@ -1,7 +1,9 @@
 import codec
-import /test/support/calculator
+import /test/support/calculator { Calculator }
 import ./construction { Construction, Edit }
 import ./definition { Definition, Position }
+import ./request { Request }
+import ./screen { Stroke }
 
 // Reads hexadecimal digits, which may have spaces among them.
 pub fn hex(digits: Str) -> List<u8> {
@@ -39,7 +41,7 @@ pub fn adding(definitions: [Definition]) -> List<List<u8>> {
   definitions.map(definition => add_frame(definition))
 }
 
-pub fn edit_frame(change: Edit) -> List<u8> {
+fn edit_frame(change: Edit) -> List<u8> {
   match change {
     :add(definition) => add_frame(definition)
     :add_hidden(definition) => calculator.add_hidden(add_frame(definition))
@@ -49,4 +51,22 @@ pub fn edit_frame(change: Edit) -> List<u8> {
     :hide(ids) => calculator.hide(ids.map(id => Int(id)))
     :show(ids) => calculator.show(ids.map(id => Int(id)))
   }
+}
+
+// The frame that a calculator sends for this request.
+pub fn request_frame(request: Request) -> List<u8> {
+  match request {
+    :hello(screen, view) => Calculator { width: screen.width, height: screen.height }.hello(
+      view.corner.x, view.corner.y, view.units_per_pixel,
+    )
+    :change(change) => edit_frame(change)
+    :next => calculator.next()
+    :look(view) => calculator.look(view.corner.x, view.corner.y, view.units_per_pixel)
+    :set_revealing(is_on) => calculator.reveal_hidden(is_on)
+  }
+}
+
+// The strokes in the form that a Calculator keeps them.
+pub fn as_pairs(strokes: [Stroke]) -> List<List<calculator.Pixel>> {
+  strokes.map(stroke => stroke.map(pixel => (Int(pixel.x), Int(pixel.y))))
 }

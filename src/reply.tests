@@ -3,7 +3,7 @@ import ./construction { Construction }
 import ./definition { Definition, Id, Position }
 import ./feed { Feed }
 import ./figure { solve }
-import ./helpers { construction_of }
+import ./helpers { as_pairs, construction_of }
 import ./screen { Screen, View }
 
 expect refused(:full) == helpers.frame("82 01")
@@ -73,9 +73,7 @@ test "any figure reaches any screen as it was drawn" (
 
   expect device.revision == steps.size + 6 and device.items.size == steps.size + 6
   for id, item in update.changed {
-    drawn = item.strokes.map(
-      strokes => strokes.map(stroke => stroke.map(pixel => (Int(pixel.x), Int(pixel.y))))
-    )
+    drawn = item.strokes.map(strokes => as_pairs(strokes))
     expect device.items.get(Int(id)) is some(received) and received.strokes == drawn
   }
 }

@@ -1,5 +1,5 @@
 import /test/support/calculator { Calculator }
-import ./helpers { edit_frame, frame, hex }
+import ./helpers { frame, hex, request_frame }
 
 fn parse(body: Str) -> Request {
   (request, size) = parse_frame(frame(body)) else panic("the frame is whole")
@@ -39,18 +39,6 @@ test "a screen has 1 to 1024 pixels each way, and a pixel is at least one unit" 
   expect parse("01 {start} ffffffff 00000002 00000003") fails Malformed {}
 }
 
-fn written(request: Request) -> List<u8> {
-  match request {
-    :hello(screen, view) => Calculator { width: screen.width, height: screen.height }.hello(
-      view.corner.x, view.corner.y, view.units_per_pixel,
-    )
-    :change(change) => edit_frame(change)
-    :next => calculator.next()
-    :look(view) => calculator.look(view.corner.x, view.corner.y, view.units_per_pixel)
-    :set_revealing(is_on) => calculator.reveal_hidden(is_on)
-  }
-}
-
 test "a calculator writes its HELLO just as PROTOCOL.md lays it out" {
   expect Calculator { width: 96, height: 64 }.hello(-48, 32, 1)
     == frame("01 47454f31 0060 0040 ffffffd0 00000020 00000001")
@@ -60,7 +48,7 @@ test "any request is read as a calculator wrote it, whatever follows it" (
   request: Request,
   rest: List<u8>,
 ) {
-  bytes = written(request)
+  bytes = request_frame(request)
   expect parse_frame(bytes + rest) == (request, bytes.size)
   for size in 0..bytes.size { expect parse_frame(bytes[..size]) is none }
 }

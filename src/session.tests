@@ -4,11 +4,11 @@
 import server/scenarios { close, write_bytes }
 import /test/support/calculator { Calculator, Item }
 import ./clip
-import ./construction { Construction, Edit }
+import ./construction { Construction }
 import ./definition { Definition, Id, Position }
 import ./figure { solve }
-import ./helpers { edit_frame, point }
-import ./main
+import ./helpers { adding, as_pairs, point, request_frame }
+import ./scenes/devices { with_server }
 import ./screen { Screen, View }
 
 // The definitions that each lesson begins with. Nothing is built on the last three.
@@ -74,6 +74,23 @@ fn Sketch.definition(self) -> Definition {
   }
 }
 
+// Returns none for the one action that isn't a request.
+fn Action.request(self) -> Request? {
+  match self {
+    :add(sketch) => :change(:add(sketch.definition()))
+    :add_hidden(sketch) => :change(:add_hidden(sketch.definition()))
+    :move(id, x, y) => :change(:move(id, Position { x, y: -y }))
+    :redefine(id, sketch) => :change(:redefine(id, sketch.definition()))
+    :remove(id) => :change(:remove(id))
+    :hide(ids) => :change(:hide(ids.map(id => Id(id))))
+    :show(ids) => :change(:show(ids.map(id => Id(id))))
+    :next => :next
+    :look(x, y, zoom) => :look(View { corner: Position { x: -x, y }, units_per_pixel: zoom })
+    :set_revealing(is_on) => :set_revealing(is_on)
+    :reconnect => none
+  }
+}
+
 // The whole screen, drawn afresh. PROTOCOL.md numbers the kinds in the order that they're declared.
 fn picture(
   construction: Construction,
@@ -85,10 +102,7 @@ fn picture(
   for id, object in solve(construction).objects {
     is_hidden = construction.hidden.has(id)
     if is_hidden and not is_revealing { continue }
-    strokes = object.shape.map(
-      shape => clip.draw(shape, screen, view)
-        .map(stroke => stroke.map(pixel => (Int(pixel.x), Int(pixel.y))))
-    )
+    strokes = object.shape.map(shape => as_pairs(clip.draw(shape, screen, view)))
     kind = (construction.definitions.get(id) else panic("it was solved")).kind()
     items[Int(id)] = Item { kind: u8(Int(kind) + if is_hidden { 0x81 } else { 1 }), strokes }
   }
@@ -115,43 +129,34 @@ fn Device.new(seat: Seat) -> Device {
 
 fn Device.send(edit self, bytes: [u8]) { @real.receive(write_bytes(@seat.name, bytes, 1s).bytes()) }
 
-fn Device.submit(edit self, edit construction: Construction, change: Edit) {
-  @send(edit_frame(change))
-  id = construction.apply(change) catch refusal {
-    return @model.answers.push(:refused(u8(Int(refusal) + 1)))
-  }
-
-  @model.answers.push(:done(construction.revision, id))
+fn Device.act(edit self, edit construction: Construction, action: Action) {
+  if action.request() is some(asked) { return @ask(edit construction, asked) }
+  close(@seat.name)
+  self = Device(@seat)
 }
 
-fn Device.act(edit self, edit construction: Construction, action: Action) {
-  match action {
-    :add(sketch) => @submit(edit construction, :add(sketch.definition()))
-    :add_hidden(sketch) => @submit(edit construction, :add_hidden(sketch.definition()))
-    :move(id, x, y) => @submit(edit construction, :move(id, Position { x, y: -y }))
-    :redefine(id, sketch) => @submit(edit construction, :redefine(id, sketch.definition()))
-    :remove(id) => @submit(edit construction, :remove(id))
-    :hide(ids) => @submit(edit construction, :hide(ids.map(id => Id(id))))
-    :show(ids) => @submit(edit construction, :show(ids.map(id => Id(id))))
-    :next => {
-      @send(calculator.next())
-      @has_asked = true
+// Sends the request to the server, and has the model answer it too.
+fn Device.ask(edit self, edit construction: Construction, asked: Request) {
+  @send(request_frame(asked))
+  match asked {
+    :hello(_, _) => panic("a device only says HELLO as it connects")
+    :change(change) => {
+      id = construction.apply(change) catch refusal {
+        return @model.answers.push(:refused(u8(Int(refusal) + 1)))
+      }
+
+      @model.answers.push(:done(construction.revision, id))
     }
-    :look(x, y, zoom) => {
-      @send(calculator.look(-x, y, zoom))
-      @view = View { corner: Position { x: -x, y }, units_per_pixel: zoom }
+    :next => @has_asked = true
+    :look(view) => {
+      @view = view
       @model.answers.push(:view_set)
       @model.has_new_view = true
     }
     :set_revealing(is_on) => {
-      @send(calculator.reveal_hidden(is_on))
       @is_revealing = is_on
       @model.answers.push(:view_set)
       @model.has_new_view = true
-    }
-    :reconnect => {
-      close(@seat.name)
-      self = Device(@seat)
     }
   }
 }
@@ -175,10 +180,10 @@ test "each device is sent just what the protocol says, in any lesson" (lesson: L
   // scenes that have no calculator still try the server with them.
   run_as_written()
 
-  scenarios.run(main.main, settings: ["--listen", "127.0.0.1:8090"], () => {
+  with_server(() => {
     var construction = Construction(), devices = Seat.all.map(seat => Device(seat))
     for edit device in devices { device.check(construction) }
-    for definition in opening { devices[0].submit(edit construction, :add(definition)) }
+    for definition in opening { devices[0].ask(edit construction, :change(:add(definition))) }
 
     for turn in lesson {
       for i, edit device in devices {
@@ -196,33 +201,18 @@ test "each device is sent just what the protocol says, in any lesson" (lesson: L
 
 type Batch = List<Action> where it.size <= 6
 
-fn Action.request(self) -> List<u8> {
-  match self {
-    :add(sketch) => edit_frame(:add(sketch.definition()))
-    :add_hidden(sketch) => edit_frame(:add_hidden(sketch.definition()))
-    :move(id, x, y) => edit_frame(:move(id, Position { x, y: -y }))
-    :redefine(id, sketch) => edit_frame(:redefine(id, sketch.definition()))
-    :remove(id) => edit_frame(:remove(id))
-    :hide(ids) => calculator.hide(ids.map(id => Int(id)))
-    :show(ids) => calculator.show(ids.map(id => Int(id)))
-    :next => calculator.next()
-    :look(x, y, zoom) => calculator.look(-x, y, zoom)
-    :set_revealing(is_on) => calculator.reveal_hidden(is_on)
-    :reconnect => []
-  }
-}
-
 // In a lesson, a device waits for each answer. Here it sends its HELLO and a batch of requests
 // without waiting, and they arrive in two pieces. A lost NEXT would leave its screen frozen.
 test "each request is answered, however the bytes arrive" (batch: Batch, held_back: u8)
     with scenarios {
   run_as_written()
 
-  scenarios.run(main.main, settings: ["--listen", "127.0.0.1:8090"], () => {
+  with_server(() => {
     var ann = Device(:ann), bob = Calculator { width: 9, height: 30 }
-    for definition in opening { ann.send(edit_frame(:add(definition))) }
+    for add in adding(opening) { ann.send(add) }
 
-    bytes = bob.hello(0, 0, 1) + batch.flat_map(action => action.request())
+    requests = batch.filter_map(action => action.request())
+    bytes = bob.hello(0, 0, 1) + requests.flat_map(asked => request_frame(asked))
     cut = bytes.size - Int(held_back) % bytes.size
     for piece in [bytes[..cut], bytes[cut..]] { bob.receive(write_bytes("bob", piece, 1s).bytes()) }
     expect bob.answers.size == batch.count(action => action is not :next | :reconnect)
