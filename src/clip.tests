@@ -1,5 +1,6 @@
 import ./definition { Position }
 import ./geometry
+import ./helpers { at, ruled }
 import ./real { Real }
 import ./screen { Scale }
 
@@ -7,15 +8,11 @@ import ./screen { Scale }
 const calculator = Screen { width: 96, height: 64 }
 const centered = View { corner: Position { x: -480, y: 320 }, units_per_pixel: 10 }
 
-fn at(x: Int, y: Int) -> Point { Point(F64(x), F64(y)) }
+fn line(from: Point, to: Point) -> Shape { :curve(ruled(from, to)) }
 
-fn ruled(from: Point, to: Point, coverage: Coverage = :endless) -> Shape {
-  :curve(:straight(geometry.line(from, to) else panic("no line"), coverage))
-}
+fn segment(from: Point, to: Point) -> Shape { :curve(ruled(from, to, :segment(to))) }
 
-fn segment(from: Point, to: Point) -> Shape { ruled(from, to, :segment(to)) }
-
-fn ray(from: Point, to: Point) -> Shape { ruled(from, to, :ray) }
+fn ray(from: Point, to: Point) -> Shape { :curve(ruled(from, to, :ray)) }
 
 fn through(center: Point, point: Point) -> Shape {
   :curve(:circle(geometry.circle(center, center, point) else panic("no circle")))
@@ -35,20 +32,20 @@ test "a point is the nearest pixel, if the screen has that" {
 }
 
 test "a line runs from edge to edge, in its own direction" {
-  expect drawn(ruled(at(0, 0), at(1, 0))) == "0,32 95,32"
-  expect drawn(ruled(at(0, 0), at(0, 1))) == "48,63 48,0"
-  expect drawn(ruled(at(0, 0), at(1, 1))) == "17,63 80,0"
-  expect drawn(ruled(at(470, 320), at(471, 319))) == "95,0 95,0"
+  expect drawn(line(at(0, 0), at(1, 0))) == "0,32 95,32"
+  expect drawn(line(at(0, 0), at(0, 1))) == "48,63 48,0"
+  expect drawn(line(at(0, 0), at(1, 1))) == "17,63 80,0"
+  expect drawn(line(at(470, 320), at(471, 319))) == "95,0 95,0"
 }
 
 test "a line that misses the screen isn't drawn" {
-  expect drawn(ruled(at(0, 330), at(1, 330))) == ""
-  expect drawn(ruled(at(-490, 0), at(-490, 1))) == ""
-  expect drawn(ruled(at(480, 330), at(481, 329))) == ""
+  expect drawn(line(at(0, 330), at(1, 330))) == ""
+  expect drawn(line(at(-490, 0), at(-490, 1))) == ""
+  expect drawn(line(at(480, 330), at(481, 329))) == ""
 }
 
 test "a line is accurate when its points are close together and far away" {
-  expect drawn(ruled(at(999_999_999_999, 999_999_999_999), at(10.pow(12), 10.pow(12))))
+  expect drawn(line(at(999_999_999_999, 999_999_999_999), at(10.pow(12), 10.pow(12))))
     == "17,63 80,0"
 }
 
@@ -160,7 +157,7 @@ test "a line's stroke follows the line" (
   (x, y) = (Int(corner.x) + n[0], Int(corner.y) - n[1])
   screen = Screen { width, height }
   view = View { corner, units_per_pixel: zoom }
-  strokes = draw(ruled(at(x, y), at(x + n[2], y - n[3])), screen, view)
+  strokes = draw(line(at(x, y), at(x + n[2], y - n[3])), screen, view)
   expect_faithful(strokes, screen, spot => {
     (right, down) = (spot.x - F64(n[0]) / F64(zoom), spot.y - F64(n[1]) / F64(zoom))
     (right * rise - down * run).abs() / run.hypot(rise)
@@ -242,7 +239,7 @@ test "lines run right across the largest screen" {
   screen = Screen { width: 1024, height: 1024 }
   view = View { corner: Position { x: 0, y: 0 }, units_per_pixel: 1 }
   (run, rise) = each((1, 0), (0, -1), (1, 1), (-7, 3))
-  strokes = draw(ruled(at(600, -400), at(600 + run, -400 - rise)), screen, view)
+  strokes = draw(line(at(600, -400), at(600 + run, -400 - rise)), screen, view)
   expect_faithful(strokes, screen, spot => {
     ((spot.x - 600.0) * F64(rise) - (spot.y - 400.0) * F64(run)).abs() / F64(run).hypot(F64(rise))
   })
@@ -281,7 +278,7 @@ test "a figure that grows with the scale looks the same" (
   pictures = [1, 1 << doublings].map(factor => {
     (a, b) = (at(n[0] * factor, n[1] * factor), at(n[2] * factor, n[3] * factor))
     view = View { corner: Position { x: 0, y: 0 }, units_per_pixel: Scale(zoom * factor) }
-    draw(ruled(a, b), calculator, view) + draw(through(a, b), calculator, view)
+    draw(line(a, b), calculator, view) + draw(through(a, b), calculator, view)
   })
 
   expect pictures[0] == pictures[1]
@@ -386,7 +383,7 @@ test "a line, a ray or a segment passes each of its points that shows" (
   for (from, to) in [(on_edge[0], off_edge), (off_edge, on_edge[0])] {
     if geometry.line(from, to) is none { return }
     for dot in draw(:point(from), screen, view) + draw(:point(to), screen, view) {
-      for shape in [ruled(from, to), ray(from, to), segment(from, to)] {
+      for shape in [line(from, to), ray(from, to), segment(from, to)] {
         match draw(shape, screen, view) {
           [[a, b]] => expect gap_to_segment(dot[0].spot(), a.spot(), b.spot()) <= 1.42
           else => expect places.any(place => place is 0 | 7)  // It only grazes a corner.

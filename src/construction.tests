@@ -1,15 +1,15 @@
-import ./helpers { construction_of, point }
+import ./helpers { construction_of, free_point }
 
 // Points 1 and 2, their midpoint 3, line 4, circle 5, their crossing 6, and a spare point 7.
 fn sample() -> Construction {
   construction_of([
-    point(0, 0),
-    point(10, 0),
+    free_point(0, 0),
+    free_point(10, 0),
     :midpoint(1, 2),
     :line(1, 2),
     :circle(3, 3, 2),
     :crossing(4, 5, :first),
-    point(5, 5),
+    free_point(5, 5),
   ])
 }
 
@@ -47,7 +47,7 @@ test "an earlier object makes a loop too, once it's built on the later one" {
   _ = construction.apply(:hide([1, 3, 4, 5]))
   expect construction.apply(:redefine(7, :midpoint(2, each(1, 3, 6)))) fails :circular
 
-  _ = construction.apply(:redefine(1, point(0, 0)))
+  _ = construction.apply(:redefine(1, free_point(0, 0)))
   expect construction.apply(:redefine(7, :midpoint(2, 6))) == 7
 }
 
@@ -76,10 +76,11 @@ fn reaches(parents: Map<Id, (Id, Id)>, from: Id, to: Id) -> Bool {
 test "a point can be tied to any others but those that lead back to it" (
   ties: List<(Few, (Few, Few)?)>,
 ) {
-  var construction = construction_of(List.filled(6, point(0, 0))), parents = Map<Id, (Id, Id)>()
+  var construction = construction_of(List.filled(6, free_point(0, 0)))
+  var parents = Map<Id, (Id, Id)>()
   for (id, tie) in ties {
     (a, b) = tie else {
-      _ = construction.apply(:redefine(id, point(0, 0)))
+      _ = construction.apply(:redefine(id, free_point(0, 0)))
       parents.swap_remove(id)
       continue
     }
@@ -107,7 +108,7 @@ test "a free point can be tied to other objects, and then set free again" {
   _ = construction.apply(:redefine(7, each(:crossing(4, 5, :second), :midpoint(3, 6))))
   expect construction.apply(:move(7, origin)) fails :not_free
 
-  _ = construction.apply(:redefine(7, point(5, 5)))
+  _ = construction.apply(:redefine(7, free_point(5, 5)))
   expect construction.apply(:move(7, origin)) == 7
 }
 
@@ -124,8 +125,9 @@ test "an object stays while anything is built on it" {
 test "a removed object's id finds nothing, and isn't used again" {
   var construction = sample()
   _ = construction.apply(:remove(7))
-  expect construction.apply(:add(point(1, 1))) == 8
-  change: Edit = each(:move(7, origin), :redefine(7, point(0, 0)), :remove(7), :add(:line(1, 7)))
+  expect construction.apply(:add(free_point(1, 1))) == 8
+  change: Edit =
+    each(:move(7, origin), :redefine(7, free_point(0, 0)), :remove(7), :add(:line(1, 7)))
   expect construction.apply(change) fails :no_such_object
 }
 
@@ -149,7 +151,7 @@ test "a hidden object works like any other, and stays hidden when it's edited" {
   var construction = sample()
   _ = construction.apply(:hide([6, 7]))
   expect construction.apply(:remove(5)) fails :in_use
-  edits: List<Edit> = [:move(7, origin), :redefine(6, point(1, 1)), :add(:line(6, 7))]
+  edits: List<Edit> = [:move(7, origin), :redefine(6, free_point(1, 1)), :add(:line(6, 7))]
   for change in edits { _ = construction.apply(change) }
   expect construction.hidden == Set.of([Id(6), Id(7)])
 
@@ -159,18 +161,18 @@ test "a hidden object works like any other, and stays hidden when it's edited" {
 
 test "a construction holds 1000 objects" {
   var construction = Construction()
-  for id in 1..=1000 { expect Int(construction.apply(:add(point(0, 0)))) == id }
-  expect construction.apply(:add(point(0, 0))) fails :full
+  for id in 1..=1000 { expect Int(construction.apply(:add(free_point(0, 0)))) == id }
+  expect construction.apply(:add(free_point(0, 0))) fails :full
   expect construction.revision == 1000
 
   _ = construction.apply(:remove(500))
-  expect construction.apply(:add(point(0, 0))) == 1001
+  expect construction.apply(:add(free_point(0, 0))) == 1001
 }
 
 test "hidden objects count toward the 1000" {
   var construction = Construction()
-  for _ in 1..=1000 { _ = construction.apply(:add_hidden(point(0, 0))) }
-  expect construction.apply(each(:add(point(0, 0)), :add_hidden(point(0, 0)))) fails :full
+  for _ in 1..=1000 { _ = construction.apply(:add_hidden(free_point(0, 0))) }
+  expect construction.apply(each(:add(free_point(0, 0)), :add_hidden(free_point(0, 0)))) fails :full
   expect construction.revision == 1000 and construction.hidden.size == 1000
 }
 
@@ -179,6 +181,6 @@ expect refusal_of(:add_hidden(:midpoint(1, 4))) == :wrong_role
 
 test "ids run out, and don't start again" {
   var construction = Construction { last_id: 0xffff_fffe }
-  expect construction.apply(:add(point(0, 0))) == 0xffff_ffff
-  expect construction.apply(:add(point(0, 0))) fails :full
+  expect construction.apply(:add(free_point(0, 0))) == 0xffff_ffff
+  expect construction.apply(:add(free_point(0, 0))) fails :full
 }

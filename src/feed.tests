@@ -1,7 +1,7 @@
 import ./construction { Construction, Edit }
 import ./definition { Definition, Position }
 import ./figure { solve }
-import ./helpers { construction_of, point }
+import ./helpers { construction_of, free_point }
 import ./screen { Pixel }
 
 const small = Screen { width: 20, height: 10 }
@@ -16,13 +16,14 @@ fn Feed.next(edit self, construction: Construction) -> Update {
 }
 
 test "a device that falls behind gets one change, with only what differs in the end" {
-  var construction = construction_of([point(0, 0), point(4, 4), point(9, 9), :midpoint(1, 2)])
+  var construction =
+    construction_of([free_point(0, 0), free_point(4, 4), free_point(9, 9), :midpoint(1, 2)])
   var feed = Feed(small, view_from(0))
   expect feed.advance(solve(construction))?.changed.size == 4
 
   edits: List<Edit> = [
     :move(1, Position { x: 7, y: 7 }),
-    :add(point(1, 1)),
+    :add(free_point(1, 1)),
     :move(2, Position { x: 6, y: 6 }),
     :remove(5),
     :move(1, Position { x: 0, y: 0 }),
@@ -38,7 +39,7 @@ test "a device that falls behind gets one change, with only what differs in the 
 }
 
 test "a device that's up to date gets nothing until the figure or its view changes" {
-  construction = construction_of([point(5, 0)])
+  construction = construction_of([free_point(5, 0)])
   var feed = Feed(small, view_from(0))
   _ = feed.next(construction)
   feed.mark_ready()
@@ -50,13 +51,13 @@ test "a device that's up to date gets nothing until the figure or its view chang
 
 test "an undefined object is told from one that's off the screen" {
   var feed = Feed(small, view_from(0))
-  update = feed.next(construction_of([point(50, 0), :line(1, 1)]))
+  update = feed.next(construction_of([free_point(50, 0), :line(1, 1)]))
   expect update.changed.get(1) == Item { kind: :free_point, strokes: [] }
   expect update.changed.get(2) == Item { kind: :line, strokes: none }
 }
 
 test "an update goes by id, even where an object is built on a later one" {
-  var construction = construction_of([point(0, 0), :midpoint(1, 1), point(4, 4)])
+  var construction = construction_of([free_point(0, 0), :midpoint(1, 1), free_point(4, 4)])
   _ = construction.apply(:redefine(1, :midpoint(3, 3)))
   var feed = Feed(small, view_from(0))
   expect feed.next(construction).changed.keys() == [1, 2, 3]
@@ -81,9 +82,9 @@ type Step =
 
 test "after any history, a device has what a new one would be sent" (steps: List<Step>) {
   var construction = construction_of([
-    point(2, 2),
-    point(8, 5),
-    point(5, 2),
+    free_point(2, 2),
+    free_point(8, 5),
+    free_point(5, 2),
     :circle(1, 1, 3),
     :circle(2, 2, 3),
     :crossing(4, 5, :first),

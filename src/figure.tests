@@ -1,15 +1,13 @@
 import math { tau }
 import random { Rng }
 import ./definition { Position }
-import ./helpers
+import ./helpers { construction_of, free_point }
 import ./long_figures
 import ./true_figure { Place, TrueFigure, TrueShape }
 
-fn figure_of(definitions: [Definition]) -> Figure { solve(helpers.construction_of(definitions)) }
+fn figure_of(definitions: [Definition]) -> Figure { solve(construction_of(definitions)) }
 
 fn distance(a: Point, b: Point) -> F64 { geometry.distance(a, b).to_float() }
-
-fn free(x: Int, y: Int) -> Definition { helpers.point(i32(x), i32(y)) }
 
 fn Construction.drag(edit self, id: Id, x: Int, y: Int) -> Figure {
   _ = @apply(:move(id, Position { x: i32(x), y: i32(y) }))
@@ -28,11 +26,11 @@ fn Figure.has_point(self, id: Id, x: Int, y: Int) -> Bool {
 
 // Circles 5 and 6 have radius 500, and centers 1 and 2. They cross at 7 and 8.
 fn two_circles() -> Construction {
-  helpers.construction_of([
-    free(0, 0),
-    free(800, 0),
-    free(0, -1000),
-    free(500, -1000),
+  construction_of([
+    free_point(0, 0),
+    free_point(800, 0),
+    free_point(0, -1000),
+    free_point(500, -1000),
     :circle(1, 3, 4),
     :circle(2, 3, 4),
     :crossing(5, 6, :first),
@@ -85,11 +83,11 @@ test "a crossing that vanishes on one side of the figure comes back as itself on
 // 7 and 8, which are at (-400, 0) and (400, 0) to begin with.
 fn line_and_circle(is_line_named_first: Bool) -> Construction {
   (a, b): (Id, Id) = if is_line_named_first { (5, 6) } else { (6, 5) }
-  helpers.construction_of([
-    free(0, 0),
-    free(800, 0),
-    free(0, 300),
-    free(0, -200),
+  construction_of([
+    free_point(0, 0),
+    free_point(800, 0),
+    free_point(0, 300),
+    free_point(0, -200),
     :line(1, 2),
     :circle(3, 3, 4),
     :crossing(a, b, :first),
@@ -166,11 +164,11 @@ test "where curves meet just once, every branch is that crossing" {
 // The next four follow PROTOCOL.md, but twins do trade places in them. They're among the
 // exceptions to rule 3 in NOTES.md.
 test "a line turns around when one of its points goes off to infinity and comes back" {
-  var construction = helpers.construction_of([
-    free(0, 0),
-    free(500, 0),
-    free(0, 100),
-    free(500, 99),
+  var construction = construction_of([
+    free_point(0, 0),
+    free_point(500, 0),
+    free_point(0, 100),
+    free_point(500, 99),
     :line(1, 2),
     :line(3, 4),
     :crossing(5, 6, :first),
@@ -209,10 +207,10 @@ test "a line through a point of a circle hands that point to the twin as it pass
 }
 
 test "a parallelogram's fourth corner changes branch, unless it's the farther crossing" {
-  var construction = helpers.construction_of([
-    free(-20, 0),
-    free(-10, 10),
-    free(20, 0),
+  var construction = construction_of([
+    free_point(-20, 0),
+    free_point(-10, 10),
+    free_point(20, 0),
     :circle(1, 2, 3),
     :circle(3, 1, 2),
     :crossing(4, 5, :second),
@@ -252,9 +250,9 @@ test "no drag makes twins trade places, unless it turns the figure inside out" (
     :two_circles => (:circle(1, 1, 3), :circle(2, 2, 4))
   }
 
-  points = places.map(((x, y)) => free(x * steps * step_size, y * steps * step_size))
+  points = places.map(((x, y)) => free_point(x * steps * step_size, y * steps * step_size))
   var construction =
-    helpers.construction_of(points + [a, b, :crossing(5, 6, :first), :crossing(5, 6, :second)])
+    construction_of(points + [a, b, :crossing(5, 6, :first), :crossing(5, 6, :second)])
   var last = solve(construction)
   for (id, x, y) in drags {
     (from_x, from_y) = replace(edit places[id - 1], (x, y))
@@ -311,7 +309,7 @@ test "segments and rays cross just where whole numbers say, and where their line
   rulers: [Ruler; 2],
   zoom: Zoom,
 ) {
-  corners = List.filled_by(4, i => free(n[2 * i] * 27.pow(zoom), n[2 * i + 1] * 27.pow(zoom)))
+  corners = List.filled_by(4, i => free_point(n[2 * i] * 27.pow(zoom), n[2 * i + 1] * 27.pow(zoom)))
   figure = figure_of(
     corners + [
       rulers[0].between(1, 2),
@@ -340,7 +338,7 @@ test "a circle's crossing with a segment or a ray is its line's, and never the t
 ) {
   branch: Branch = each(:first, :second, :away_from(1), :away_from(4))
   (a, b): (Id, Id) = if is_circle_first { (6, 5) } else { (5, 6) }
-  corners = List.filled_by(4, i => free(n[2 * i], n[2 * i + 1]))
+  corners = List.filled_by(4, i => free_point(n[2 * i], n[2 * i + 1]))
   figures = [ruler, Ruler.line].map(
     kind => figure_of(corners + [kind.between(1, 2), :circle(3, 3, 4), :crossing(a, b, branch)])
   )
@@ -364,10 +362,10 @@ test "a circle's crossing with a segment or a ray is its line's, and never the t
 }
 
 test "a reflection follows its point through the mirror" {
-  var construction = helpers.construction_of([
-    free(0, 0),
-    free(100, 0),
-    free(30, 40),
+  var construction = construction_of([
+    free_point(0, 0),
+    free_point(100, 0),
+    free_point(30, 40),
     :circle(1, 1, 3),
     :circle(2, 2, 3),
     :crossing(4, 5, :away_from(3)),
@@ -376,18 +374,19 @@ test "a reflection follows its point through the mirror" {
 }
 
 test "objects are placed in order after a removal" {
-  var construction = helpers.construction_of([free(9, 9), free(0, 0), free(4, 2), :midpoint(2, 3)])
+  var construction =
+    construction_of([free_point(9, 9), free_point(0, 0), free_point(4, 2), :midpoint(2, 3)])
   _ = construction.apply(:remove(1))
   expect solve(construction).has_point(4, 2, 1)
 }
 
 test "an object that's built on later ones is placed after them, and so are its children" {
-  var construction = helpers.construction_of([
-    free(0, 0),
-    free(30, 0),
+  var construction = construction_of([
+    free_point(0, 0),
+    free_point(30, 0),
     :midpoint(1, 2),
-    free(-20, 10),
-    free(-20, 30),
+    free_point(-20, 10),
+    free_point(-20, 30),
   ])
   _ = construction.apply(:redefine(1, :midpoint(4, 5)))
   expect solve(construction).has_point(3, 5, 10)
@@ -402,10 +401,10 @@ test "a figure is the same in whatever order its objects were drawn" (turns: [u8
 
   // The stand-ins for curves are built on a spare point, which takes id 1.
   drawn = List.filled_by(9, i => i).sorted_by(i => turns[i])
-  var construction = helpers.construction_of([free(0, 0)]), ids = copy in_order
+  var construction = construction_of([free_point(0, 0)]), ids = copy in_order
   for i in drawn {
     is_point = one_of_each(in_order)[i].role() is :point
-    ids[i] = construction.apply(:add(if is_point { free(0, 0) } else { :line(1, 1) }))
+    ids[i] = construction.apply(:add(if is_point { free_point(0, 0) } else { :line(1, 1) }))
   }
 
   for i in drawn {
@@ -421,8 +420,8 @@ test "a figure is the same in whatever order its objects were drawn" (turns: [u8
 // An object of each kind, where `ids` has the id of each in turn.
 fn one_of_each(ids: [Id]) -> List<Definition> {
   [
-    free(0, 0),
-    free(70, 30),
+    free_point(0, 0),
+    free_point(70, 30),
     :midpoint(ids[0], ids[1]),
     :circle(ids[2], ids[0], ids[1]),
     :ray(ids[0], ids[1]),
@@ -434,11 +433,11 @@ fn one_of_each(ids: [Id]) -> List<Definition> {
 }
 
 test "a crossing beyond the horizon has vanished" {
-  var construction = helpers.construction_of([
-    free(0, 0),
-    free(1_000_000, 0),
-    free(0, 1_000_001),
-    free(999_999, 1_000_000),
+  var construction = construction_of([
+    free_point(0, 0),
+    free_point(1_000_000, 0),
+    free_point(0, 1_000_001),
+    free_point(999_999, 1_000_000),
     :line(1, 2),
     :line(3, 4),
     :crossing(5, 6, :first),
@@ -450,7 +449,7 @@ test "a crossing beyond the horizon has vanished" {
 // The lines meet `run * rise` steps from the origin, where a step is (east, north).
 fn far_crossing(run: Int, rise: Int, east: Int, north: Int) -> List<Definition> {
   corners = [(0, 0), (1, 0), (0, rise), (run, rise - 1)].map(
-    ((along, across)) => free(along * east - across * north, along * north + across * east)
+    ((along, across)) => free_point(along * east - across * north, along * north + across * east)
   )
 
   corners[..] + [:line(1, 2), :line(3, 4), :crossing(5, 6, :first)]
@@ -482,7 +481,7 @@ type Zoom = Int where 0 <= it <= 6
 // Returns three free points, or none if they're in a line.
 fn triangle(n: [Coordinate; 6], zoom: Zoom) -> List<Definition>? {
   if (n[2] - n[0]) * (n[5] - n[1]) == (n[3] - n[1]) * (n[4] - n[0]) { return none }
-  List.filled_by(3, i => free(n[2 * i] * 10.pow(zoom), n[2 * i + 1] * 10.pow(zoom)))
+  List.filled_by(3, i => free_point(n[2 * i] * 10.pow(zoom), n[2 * i + 1] * 10.pow(zoom)))
 }
 
 fn has_a_tangent(corners: [Definition]) -> Bool {
@@ -562,14 +561,14 @@ test "that holds in thin triangles too" {
 // The third corner is 0.00008 units from the opposite side, so the circles that reflect it overlap
 // by less than the slack, and count as touching. NOTES.md accepts that.
 test "it doesn't hold in a triangle that's thin enough for the slack to flatten" {
-  corners = [free(0, 0), free(10_946, 6765), free(6765, 4181)]
+  corners = [free_point(0, 0), free_point(10_946, 6765), free_point(6765, 4181)]
   expect not has_a_tangent(corners) and not has_parallels(corners)
 }
 
 // The sides are so nearly parallel that rounding moves their lines' crossing along them, by more
 // than the slack. NOTES.md has this too.
 test "a corner can be lost in a triangle that's a thousand times longer and thinner than that" {
-  corners = [free(0, 0), free(9_227_465, 5_702_887), free(5_702_887, 3_524_578)]
+  corners = [free_point(0, 0), free_point(9_227_465, 5_702_887), free_point(5_702_887, 3_524_578)]
   sides: List<Definition> = [:segment(1, 2), :segment(3, 1), :line(1, 2), :line(3, 1)]
   figure = figure_of(corners + sides + [:crossing(4, 5, :first), :crossing(6, 7, :first)])
   expect figure.undefined() == [8] and 1e-12 < distance(figure.at(9), figure.at(1)) < 1e-9
@@ -683,7 +682,10 @@ fn expect_altitude_to_keep_its_direction(corners: [Definition], halvings: Int) {
 }
 
 test "a triangle that has shrunk to the size of the tolerance gets no false altitude" {
-  expect_altitude_to_keep_its_direction([free(0, 0), free(40, 0), free(20, 10)], 43)
+  expect_altitude_to_keep_its_direction(
+    [free_point(0, 0), free_point(40, 0), free_point(20, 10)],
+    43,
+  )
 }
 
 // Unlike the model, this knows nothing of the tolerance.

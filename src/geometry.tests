@@ -1,8 +1,4 @@
-fn at(x: Int, y: Int) -> Point { Point(F64(x), F64(y)) }
-
-fn ruled(from: Point, to: Point) -> Curve {
-  :straight(line(from, to) else panic("no line"), :endless)
-}
+import ./helpers { at, ruled }
 
 fn around(center: Point, radius: Int) -> Curve {
   :circle(circle(center, at(0, 0), at(radius, 0)) else panic("no circle"))

@@ -1,7 +1,9 @@
+// Helpers that the tests of several modules share.
 import codec
 import /test/support/calculator { Calculator }
 import ./construction { Construction, Edit }
 import ./definition { Definition, Position }
+import ./geometry { Coverage, Curve, Point }
 import ./request { Request }
 import ./screen { Stroke }
 
@@ -13,7 +15,13 @@ pub fn hex(digits: Str) -> List<u8> {
 // Puts the length in front of a body that's written in hexadecimal.
 pub fn frame(body: Str) -> List<u8> { hex("{hex(body).size.hex(8)} {body}") }
 
-pub fn point(x: i32, y: i32) -> Definition { :free_point(Position { x, y }) }
+pub fn at(x: Int, y: Int) -> Point { Point(F64(x), F64(y)) }
+
+pub fn ruled(from: Point, to: Point, coverage: Coverage = :endless) -> Curve {
+  :straight(geometry.line(from, to) else panic("no line"), coverage)
+}
+
+pub fn free_point(x: Int, y: Int) -> Definition { :free_point(Position { x: i32(x), y: i32(y) }) }
 
 // Adds the definitions in order, so their ids count up from 1.
 pub fn construction_of(definitions: [Definition]) -> Construction {
@@ -24,7 +32,7 @@ pub fn construction_of(definitions: [Definition]) -> Construction {
 
 fn add_frame(definition: Definition) -> List<u8> {
   match definition {
-    :free_point(at) => calculator.add_point(at.x, at.y)
+    :free_point(position) => calculator.add_point(position.x, position.y)
     :midpoint(a, b) => calculator.add_midpoint(a, b)
     :crossing(a, b, :first) => calculator.add_crossing(a, b, 1)
     :crossing(a, b, :second) => calculator.add_crossing(a, b, 2)

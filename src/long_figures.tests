@@ -1,6 +1,6 @@
 // Long constructions for tests. Each begins with point 1 at the origin and point 2 at (x, y).
 import ./definition { Definition, Id }
-import ./helpers
+import ./helpers { free_point }
 
 // Returns the new object's id.
 pub fn add(edit definitions: List<Definition>, definition: Definition) -> Id {
@@ -9,7 +9,7 @@ pub fn add(edit definitions: List<Definition>, definition: Definition) -> Id {
 }
 
 fn two_circles(x: i32, y: i32) -> List<Definition> {
-  [helpers.point(0, 0), helpers.point(x, y), :circle(1, 1, 2), :circle(2, 2, 1)]
+  [free_point(0, 0), free_point(x, y), :circle(1, 1, 2), :circle(2, 2, 1)]
 }
 
 // Each step around circle 3 doubles the angle from point 2, and any error with it. Crossings 7, 11,

@@ -7,19 +7,19 @@ import ./clip
 import ./construction { Construction }
 import ./definition { Definition, Id, Position }
 import ./figure { solve }
-import ./helpers { adding, as_pairs, point, request_frame }
+import ./helpers { adding, as_pairs, free_point, request_frame }
 import ./scenes/devices { with_server }
 import ./screen { Screen, View }
 
 // The definitions that each lesson begins with. Nothing is built on the last three.
 const opening: List<Definition> = [
-  point(4, -4),
-  point(14, -8),
+  free_point(4, -4),
+  free_point(14, -8),
   :circle(1, 1, 2),
   :line(1, 2),
   :crossing(3, 4, :second),
   :midpoint(1, 2),
-  point(9, -2),
+  free_point(9, -2),
 ]
 
 table Seat | screen: Screen {
@@ -63,7 +63,7 @@ type Lesson = List<Turn> where it.size <= 12
 
 fn Sketch.definition(self) -> Definition {
   match self {
-    :point(x, y) => point(x, -y)
+    :point(x, y) => free_point(x, -y)
     :midpoint(a, b) => :midpoint(a, b)
     :crossing(a, b, is_first) => :crossing(a, b, if is_first { :first } else { :second })
     :far_crossing(a, b, other) => :crossing(a, b, :away_from(other))
