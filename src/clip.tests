@@ -4,8 +4,8 @@ import ./helpers { at, ruled }
 import ./real { Real }
 import ./screen { Scale }
 
-// Its pixels are 10 units wide, and the plane's origin is at pixel (48, 32).
-const calculator = Screen { width: 96, height: 64 }
+// In this view, pixels are 10 units wide, and the plane's origin is at pixel (48, 32).
+const small_screen = Screen { width: 96, height: 64 }
 const centered = View { corner: Position { x: -480, y: 320 }, units_per_pixel: 10 }
 
 fn line(from: Point, to: Point) -> Shape { :curve(ruled(from, to)) }
@@ -19,7 +19,7 @@ fn through(center: Point, point: Point) -> Shape {
 }
 
 fn drawn(shape: Shape) -> Text {
-  strokes = draw(shape, calculator, centered)
+  strokes = draw(shape, small_screen, centered)
   strokes.map(stroke => stroke.map(pixel => "{pixel.x},{pixel.y}").join(" ")).join("; ")
 }
 
@@ -80,8 +80,8 @@ test "an end that's on the screen's very edge shows, when all the rest is outsid
   view = View { corner: Position { x: 0, y: 0 }, units_per_pixel: 100 }
   (end, outside) = (at(-49, each(49, -700)), at(each(-60..-49), each(49..55)))
   shape = each(segment(end, outside), segment(outside, end), ray(end, outside))
-  pixel = draw(:point(end), calculator, view)[0][0]
-  expect draw(shape, calculator, view) == [[pixel, pixel]]
+  pixel = draw(:point(end), small_screen, view)[0][0]
+  expect draw(shape, small_screen, view) == [[pixel, pixel]]
 }
 
 test "a circle is a stroke for each quarter that shows" {
@@ -106,7 +106,7 @@ test "a vast circle is as straight as a line" {
 
 type SmallSide = Int where 1 <= it <= 40
 type Near = Int where -300 <= it <= 300
-type Zoom = u32 where 1 <= it <= 12
+type SmallScale = u32 where 1 <= it <= 12
 
 fn Pixel.spot(self) -> Spot { Spot { x: F64(@x), y: F64(@y) } }
 
@@ -149,17 +149,17 @@ test "a line's stroke follows the line" (
   width: SmallSide,
   height: SmallSide,
   corner: Position,
-  zoom: Zoom,
+  scale: SmallScale,
 ) {
   // The four numbers are measured from the view's corner, to the right and down.
   (run, rise) = (F64(n[2]), F64(n[3]))
   if run == 0.0 and rise == 0.0 { return }
   (x, y) = (Int(corner.x) + n[0], Int(corner.y) - n[1])
   screen = Screen { width, height }
-  view = View { corner, units_per_pixel: zoom }
+  view = View { corner, units_per_pixel: scale }
   strokes = draw(line(at(x, y), at(x + n[2], y - n[3])), screen, view)
   expect_faithful(strokes, screen, spot => {
-    (right, down) = (spot.x - F64(n[0]) / F64(zoom), spot.y - F64(n[1]) / F64(zoom))
+    (right, down) = (spot.x - F64(n[0]) / F64(scale), spot.y - F64(n[1]) / F64(scale))
     (right * rise - down * run).abs() / run.hypot(rise)
   })
 }
@@ -174,12 +174,12 @@ test "a segment's or a ray's stroke follows it, and ends on its points' pixels" 
   width: SmallSide,
   height: SmallSide,
   corner: Position,
-  zoom: Zoom,
+  scale: SmallScale,
 ) {
   if n[0] == n[2] and n[1] == n[3] { return }
   (from, to) = (at(corner.x + n[0], corner.y - n[1]), at(corner.x + n[2], corner.y - n[3]))
   screen = Screen { width, height }
-  view = View { corner, units_per_pixel: zoom }
+  view = View { corner, units_per_pixel: scale }
   strokes = draw(if is_ray { ray(from, to) } else { segment(from, to) }, screen, view)
   expect strokes.size <= 1 and strokes.all(stroke => stroke.size == 2)
   if draw(:point(from), screen, view) is [dot] { expect strokes[0][0] == dot[0] }
@@ -195,11 +195,11 @@ test "a segment's or a ray's stroke follows it, and ends on its points' pixels" 
   length = if is_ray { 1000 } else { 1 }
   a = Spot { x: F64(n[0]), y: F64(n[1]) }
   b = Spot { x: F64(n[0] + run * length), y: F64(n[1] + rise * length) }
-  scale = F64(zoom)
+  units = F64(scale)
   expect_faithful(
     strokes,
     screen,
-    spot => gap_to_segment(Spot { x: spot.x * scale, y: spot.y * scale }, a, b) / scale,
+    spot => gap_to_segment(Spot { x: spot.x * units, y: spot.y * units }, a, b) / units,
   )
 }
 
@@ -209,16 +209,16 @@ test "a circle's strokes follow the circle" (
   far: Magnitude,
   width: SmallSide,
   height: SmallSide,
-  zoom: Zoom,
+  scale: SmallScale,
 ) {
   if n[2] == 0 and n[3] == 0 { return }
   (run, rise) = (n[2] * 10.pow(far), n[3] * 10.pow(far))
   screen = Screen { width, height }
-  view = View { corner: Position { x: 0, y: 0 }, units_per_pixel: zoom }
+  view = View { corner: Position { x: 0, y: 0 }, units_per_pixel: scale }
   strokes = draw(through(at(n[0] + run, -n[1] - rise), at(n[0], -n[1])), screen, view)
   expect_faithful(strokes, screen, spot => {
-    (right, down) = (spot.x * F64(zoom) - F64(n[0] + run), spot.y * F64(zoom) - F64(n[1] + rise))
-    (right.hypot(down) - F64(run).hypot(F64(rise))).abs() / F64(zoom)
+    (right, down) = (spot.x * F64(scale) - F64(n[0] + run), spot.y * F64(scale) - F64(n[1] + rise))
+    (right.hypot(down) - F64(run).hypot(F64(rise))).abs() / F64(scale)
   })
 }
 
@@ -271,14 +271,14 @@ type Doublings = Int where 0 <= it <= 28
 // Doubling a float is exact, so this carries the tests above over to the largest scales.
 test "a figure that grows with the scale looks the same" (
   n: [Near; 4],
-  zoom: Zoom,
+  scale: SmallScale,
   doublings: Doublings,
 ) {
   if n[0] == n[2] and n[1] == n[3] { return }
   pictures = [1, 1 << doublings].map(factor => {
     (a, b) = (at(n[0] * factor, n[1] * factor), at(n[2] * factor, n[3] * factor))
-    view = View { corner: Position { x: 0, y: 0 }, units_per_pixel: Scale(zoom * factor) }
-    draw(line(a, b), calculator, view) + draw(through(a, b), calculator, view)
+    view = View { corner: Position { x: 0, y: 0 }, units_per_pixel: Scale(scale * factor) }
+    draw(line(a, b), small_screen, view) + draw(through(a, b), small_screen, view)
   })
 
   expect pictures[0] == pictures[1]

@@ -18,14 +18,16 @@ fn Figure.undefined(self) -> List<Id> {
   @objects.filter_map((id, object) => if object.shape is none { id } else { none })
 }
 
-fn Figure.at(self, id: Id) -> Point { point(@objects, id) else panic("the point is undefined") }
+fn Figure.place_of(self, id: Id) -> Point {
+  point(@objects, id) else panic("the point is undefined")
+}
 
 fn Figure.has_point(self, id: Id, x: Int, y: Int) -> Bool {
-  distance(@at(id), Point(F64(x), F64(y))) < 1e-12
+  distance(@place_of(id), Point(F64(x), F64(y))) < 1e-12
 }
 
 // Circles 5 and 6 have radius 500, and centers 1 and 2. They cross at 7 and 8.
-fn two_circles() -> Construction {
+fn built_on_two_circles() -> Construction {
   construction_of([
     free_point(0, 0),
     free_point(800, 0),
@@ -46,7 +48,7 @@ fn two_circles() -> Construction {
 }
 
 test "all that is built on a vanished crossing is undefined, and returns with it" {
-  var construction = two_circles()
+  var construction = built_on_two_circles()
   before = solve(construction)
   expect before.undefined() == []
   expect before.has_point(7, 400, 300) and before.has_point(8, 400, -300)
@@ -61,19 +63,20 @@ test "all that is built on a vanished crossing is undefined, and returns with it
 }
 
 test "crossings don't trade places as one circle is dragged around the other" {
-  var construction = two_circles(), last = solve(construction)
+  var construction = built_on_two_circles(), last = solve(construction)
   for step in 1..=720 {
     angle = tau * F64(step) / 360.0
     x = (800.0 * angle.cos()).round().to_int() else panic("it's small")
     y = (800.0 * angle.sin()).round().to_int() else panic("it's small")
     next = construction.drag(2, x, y)
-    expect distance(next.at(7), last.at(7)) < 12.0 and distance(next.at(8), last.at(8)) < 12.0
+    expect distance(next.place_of(7), last.place_of(7)) < 12.0
+      and distance(next.place_of(8), last.place_of(8)) < 12.0
     last = next
   }
 }
 
 test "a crossing that vanishes on one side of the figure comes back as itself on the other" {
-  var construction = two_circles()
+  var construction = built_on_two_circles()
   for (x, y) in [(2000, 0), (0, 2000), (-2000, 0)] { _ = construction.drag(2, x, y) }
   figure = construction.drag(2, -800, 0)
   expect figure.has_point(7, -400, -300) and figure.has_point(8, -400, 300)
@@ -103,7 +106,8 @@ fn Construction.drag_smoothly(edit self, id: Id, x: Int, y: Int) {
   var last = solve(self)
   for step in 1..=100 {
     next = @drag(id, x - run + run * step / 100, y - rise + rise * step / 100)
-    expect distance(next.at(7), last.at(7)) < 50.0 and distance(next.at(8), last.at(8)) < 50.0
+    expect distance(next.place_of(7), last.place_of(7)) < 50.0
+      and distance(next.place_of(8), last.place_of(8)) < 50.0
     last = next
   }
 }
@@ -148,7 +152,7 @@ test "sides go by the order in a definition, and not by which id is smaller" {
   _ = construction.apply(:redefine(5, :line(2, 1)))
   expect solve(construction).has_point(7, 400, 0) and solve(construction).has_point(8, -400, 0)
 
-  construction = two_circles()
+  construction = built_on_two_circles()
   _ = construction.apply(:redefine(7, :crossing(6, 5, :first)))
   expect solve(construction).has_point(7, 400, -300)
 }
@@ -230,7 +234,10 @@ type Drags = List<(Handle, Grid, Grid)> where 1 <= it.size <= 6
 // This is positive if the way from one point to another turned by less than a right angle, and
 // negative if by more. For free points it's exact.
 fn alignment(before: Figure, after: Figure, from: Id, to: Id) -> F64 {
-  (was, now) = (before.at(to).minus(before.at(from)), after.at(to).minus(after.at(from)))
+  (was, now) = (
+    before.place_of(to).minus(before.place_of(from)),
+    after.place_of(to).minus(after.place_of(from)),
+  )
   was.x.times(now.x).plus(was.y.times(now.y)).to_float()
 }
 
@@ -240,9 +247,9 @@ fn alignment(before: Figure, after: Figure, from: Id, to: Id) -> F64 {
 test "no drag makes twins trade places, unless it turns the figure inside out" (
   pair: Pair,
   drags: Drags,
-  zoom: Zoom,
+  exponent: Exponent,
 ) {
-  (step_size, steps) = (10.pow(zoom), 20)
+  (step_size, steps) = (10.pow(exponent), 20)
   var places = [(0, 0), (2, 0), (1, 1), (1, -2)]
   (a, b): (Definition, Definition) = match pair {
     :line_and_circle => (:line(1, 2), :circle(3, 3, 4))
@@ -279,8 +286,10 @@ test "twins keep their sides when one step turns a line by exactly a right angle
   }
 
   for figure in [construction.drag(1, 6200, 4600), construction.drag(1, 6300, 3900)] {
-    expect distance(figure.at(7), figure.at(1)) < distance(figure.at(7), figure.at(2))
-    expect distance(figure.at(8), figure.at(2)) < distance(figure.at(8), figure.at(1))
+    expect distance(figure.place_of(7), figure.place_of(1))
+      < distance(figure.place_of(7), figure.place_of(2))
+    expect distance(figure.place_of(8), figure.place_of(2))
+      < distance(figure.place_of(8), figure.place_of(1))
   }
 }
 
@@ -307,9 +316,10 @@ fn Ruler.covers(self, part: Int, whole: Int) -> Bool {
 test "segments and rays cross just where whole numbers say, and where their lines do" (
   n: [Grid; 8],
   rulers: [Ruler; 2],
-  zoom: Zoom,
+  exponent: Exponent,
 ) {
-  corners = List.filled_by(4, i => free_point(n[2 * i] * 27.pow(zoom), n[2 * i + 1] * 27.pow(zoom)))
+  corners =
+    List.filled_by(4, i => free_point(n[2 * i] * 27.pow(exponent), n[2 * i + 1] * 27.pow(exponent)))
   figure = figure_of(
     corners + [
       rulers[0].between(1, 2),
@@ -325,7 +335,7 @@ test "segments and rays cross just where whole numbers say, and where their line
   do_meet = whole != 0
     and rulers[0].covers(x * by - y * bx, whole)
     and rulers[1].covers(x * ay - y * ax, whole)
-  expect point(figure.objects, 7) == if do_meet { figure.at(10) } else { none }
+  expect point(figure.objects, 7) == if do_meet { figure.place_of(10) } else { none }
   for id in [Id(5), Id(6)] {
     expect figure.undefined().has(id) == figure.undefined().has(id + 3)
   }
@@ -349,8 +359,9 @@ test "a circle's crossing with a segment or a ray is its line's, and never the t
   }
 
   // On this grid, a crossing is either at an end or well away from it.
-  length = distance(whole.at(1), whole.at(2))
-  (from_first, from_second) = (distance(place, whole.at(1)), distance(place, whole.at(2)))
+  length = distance(whole.place_of(1), whole.place_of(2))
+  (from_first, from_second) =
+    (distance(place, whole.place_of(1)), distance(place, whole.place_of(2)))
   is_between = from_first + from_second < length + 1e-9
   is_covered = match ruler {
     :line => true
@@ -476,12 +487,12 @@ test "a circle's crossing vanishes at the horizon too, and its twin stays" {
 }
 
 type Coordinate = Int where -2000 <= it <= 2000
-type Zoom = Int where 0 <= it <= 6
+type Exponent = Int where 0 <= it <= 6
 
 // Returns three free points, or none if they're in a line.
-fn triangle(n: [Coordinate; 6], zoom: Zoom) -> List<Definition>? {
+fn triangle(n: [Coordinate; 6], exponent: Exponent) -> List<Definition>? {
   if (n[2] - n[0]) * (n[5] - n[1]) == (n[3] - n[1]) * (n[4] - n[0]) { return none }
-  List.filled_by(3, i => free_point(n[2 * i] * 10.pow(zoom), n[2 * i + 1] * 10.pow(zoom)))
+  List.filled_by(3, i => free_point(n[2 * i] * 10.pow(exponent), n[2 * i + 1] * 10.pow(exponent)))
 }
 
 fn has_a_tangent(corners: [Definition]) -> Bool {
@@ -498,7 +509,7 @@ fn has_a_tangent(corners: [Definition]) -> Bool {
     ]
   )
 
-  figure.undefined() == [] and figure.at(10) == figure.at(11)
+  figure.undefined() == [] and figure.place_of(10) == figure.place_of(11)
 }
 
 fn has_parallels(corners: [Definition]) -> Bool {
@@ -521,14 +532,20 @@ fn has_parallels(corners: [Definition]) -> Bool {
   figure.undefined() == [13]
 }
 
-test "constructed tangents touch and parallels never cross" (n: [Coordinate; 6], zoom: Zoom) {
-  corners = triangle(n, zoom) else return
+test "constructed tangents touch and parallels never cross" (
+  n: [Coordinate; 6],
+  exponent: Exponent,
+) {
+  corners = triangle(n, exponent) else return
   expect has_a_tangent(corners) and has_parallels(corners)
 }
 
 // Each of these crossings is right at an end, so rounding could easily lose it.
-test "sides meet at their corners, and a radius meets its circle" (n: [Coordinate; 6], zoom: Zoom) {
-  corners = triangle(n, zoom) else return
+test "sides meet at their corners, and a radius meets its circle" (
+  n: [Coordinate; 6],
+  exponent: Exponent,
+) {
+  corners = triangle(n, exponent) else return
   figure = figure_of(
     corners + [
       :segment(1, 2),
@@ -571,7 +588,8 @@ test "a corner can be lost in a triangle that's a thousand times longer and thin
   corners = [free_point(0, 0), free_point(9_227_465, 5_702_887), free_point(5_702_887, 3_524_578)]
   sides: List<Definition> = [:segment(1, 2), :segment(3, 1), :line(1, 2), :line(3, 1)]
   figure = figure_of(corners + sides + [:crossing(4, 5, :first), :crossing(6, 7, :first)])
-  expect figure.undefined() == [8] and 1e-12 < distance(figure.at(9), figure.at(1)) < 1e-9
+  expect figure.undefined() == [8]
+    and 1e-12 < distance(figure.place_of(9), figure.place_of(1)) < 1e-9
 }
 
 fn rounded(place: Place) -> Point { Point(place.x.to_float(), place.y.to_float()) }

@@ -181,13 +181,13 @@ type Small = Int where -6 <= it <= 6
 type Radius = Int where 1 <= it <= 8
 
 // The figure is tried as it is, enlarged, and in the far corner of the plane.
-table Setting | zoom: Int   | shift: Int {
+table Setting | factor: Int | shift: Int {
   plain       | 1           | 0
   enlarged    | 100_000_000 | 0
   far_away    | 1000        | 2_000_000_000
 }
 
-fn Setting.at(self, x: Int, y: Int) -> Point { at(x * @zoom + @shift, y * @zoom - @shift) }
+fn Setting.at(self, x: Int, y: Int) -> Point { at(x * @factor + @shift, y * @factor - @shift) }
 
 test "two circles agree with whole numbers" (
   x: Small,
@@ -197,15 +197,15 @@ test "two circles agree with whole numbers" (
   on: Setting,
 ) {
   (a, b) = (on.at(0, 0), on.at(x, y))
-  found = crossings(around(a, r * on.zoom), around(b, s * on.zoom))
+  found = crossings(around(a, r * on.factor), around(b, s * on.factor))
   (square, least, most) = (x * x + y * y, (r - s) * (r - s), (r + s) * (r + s))
   expect (found is not none) == (square > 0 and least <= square <= most)
 
   Crossings { first, second } = found else return
   expect (first == second) == (square == least or square == most)
   for point in [first, second] {
-    expect distance(point, a).is_near(r * on.zoom)
-    expect distance(point, b).is_near(s * on.zoom)
+    expect distance(point, a).is_near(r * on.factor)
+    expect distance(point, b).is_near(s * on.factor)
   }
 
   expect b.minus(a).cross(first.minus(second)).to_float() >= 0.0
@@ -220,14 +220,14 @@ test "a line and a circle agree with whole numbers" (
   on: Setting,
 ) {
   straight = line(on.at(x, y), on.at(x + run, y + rise)) else return
-  found = crossings(:straight(straight, :endless), around(on.at(0, 0), r * on.zoom))
+  found = crossings(:straight(straight, :endless), around(on.at(0, 0), r * on.factor))
   spare = r * r * (run * run + rise * rise) - (x * rise - y * run).pow(2)
   expect (found is not none) == (spare >= 0)
 
   Crossings { first, second } = found else return
   expect (first == second) == (spare == 0)
   for point in [first, second] {
-    expect distance(point, on.at(0, 0)).is_near(r * on.zoom)
+    expect distance(point, on.at(0, 0)).is_near(r * on.factor)
     expect point.minus(straight.origin).cross(straight.direction).is_near(0)
   }
 

@@ -8,14 +8,15 @@ pub fn add(edit definitions: List<Definition>, definition: Definition) -> Id {
   Id(definitions.size)
 }
 
-fn two_circles(x: i32, y: i32) -> List<Definition> {
+// Points 1 and 2, and the circle around each through the other.
+fn first_four(x: i32, y: i32) -> List<Definition> {
   [free_point(0, 0), free_point(x, y), :circle(1, 1, 2), :circle(2, 2, 1)]
 }
 
 // Each step around circle 3 doubles the angle from point 2, and any error with it. Crossings 7, 11,
 // 15 and so on belong at 120°, and 9, 13, 17 and so on at 240°.
 pub fn stepped_compass(x: i32, y: i32, steps: Int) -> List<Definition> {
-  var figure = two_circles(x, y)
+  var figure = first_four(x, y)
   var latest = add(edit figure, :crossing(3, 4, :first))
   for _ in 0..steps {
     compass = add(edit figure, :circle(latest, latest, 2))
@@ -27,7 +28,7 @@ pub fn stepped_compass(x: i32, y: i32, steps: Int) -> List<Definition> {
 
 // A row of equilateral triangles, in 1000 objects. Its errors add up, but aren't magnified.
 pub fn strip(x: i32, y: i32) -> List<Definition> {
-  var figure = two_circles(x, y)
+  var figure = first_four(x, y)
   var corner: Id = 2, circles: (Id, Id) = (3, 4)
   for step in 0..498 {
     next = add(
@@ -67,7 +68,7 @@ fn nine_rings() -> List<Node> {
 // Nine rings of a triangular grid, in 809 objects. After the first few, each point is where the
 // line through two earlier ones leaves a neighbor's circle.
 pub fn grid(x: i32, y: i32) -> List<Definition> {
-  var figure = two_circles(x, y)
+  var figure = first_four(x, y)
   var points = Map.of_pairs([(middle, Id(1)), (Node { i: 1, j: 0 }, Id(2))])
   var circles = Map.of_pairs([(Id(1), Id(3)), (Id(2), Id(4))])  // by their centers
   for node in nine_rings() {

@@ -30,7 +30,7 @@ table Seat | screen: Screen {
 // These are small, so that requests often name the same objects, and points are often on a screen.
 type Few = u32 where 1 <= it <= 8
 type Near = i32 where -2 <= it <= 20
-type Zoom = u32 where 1 <= it <= 3
+type TinyScale = u32 where 1 <= it <= 3
 
 type Sketch =
   | point(Near, Near)
@@ -53,7 +53,7 @@ type Action =
   | hide(Several)
   | show(Several)
   | next
-  | look(Near, Near, Zoom)
+  | look(Near, Near, TinyScale)
   | set_revealing(Bool)
   | reconnect
 
@@ -85,7 +85,7 @@ fn Action.request(self) -> Request? {
     :hide(ids) => :change(:hide(ids.map(id => Id(id))))
     :show(ids) => :change(:show(ids.map(id => Id(id))))
     :next => :next
-    :look(x, y, zoom) => :look(View { corner: Position { x: -x, y }, units_per_pixel: zoom })
+    :look(x, y, scale) => :look(View { corner: Position { x: -x, y }, units_per_pixel: scale })
     :set_revealing(is_on) => :set_revealing(is_on)
     :reconnect => none
   }
