@@ -1,34 +1,13 @@
 import math { tau }
 import random { Rng }
-import ./definition { Position }
-import ./helpers { construction_of, free_point }
+import ./helpers { free_point }
 import ./long_figures
 import ./true_figure { Place, TrueFigure, TrueShape }
-
-fn figure_of(definitions: [Definition]) -> Figure { solve(construction_of(definitions)) }
-
-fn distance(a: Point, b: Point) -> F64 { geometry.distance(a, b).to_float() }
-
-fn Construction.drag(edit self, id: Id, x: Int, y: Int) -> Figure {
-  _ = @apply(:move(id, Position { x: i32(x), y: i32(y) }))
-  solve(self)
-}
-
-fn Figure.undefined(self) -> List<Id> {
-  @objects.filter_map((id, object) => if object.shape is none { id } else { none })
-}
-
-fn Figure.place_of(self, id: Id) -> Point {
-  point(@objects, id) else panic("the point is undefined")
-}
-
-fn Figure.has_point(self, id: Id, x: Int, y: Int) -> Bool {
-  distance(@place_of(id), Point(F64(x), F64(y))) < 1e-12
-}
+import ./figures/paper { Coordinate, Exponent, Grid, Paper, Ruler, distance, triangle }
 
 // Circles 5 and 6 have radius 500, and centers 1 and 2. They cross at 7 and 8.
-fn built_on_two_circles() -> Construction {
-  construction_of([
+fn built_on_two_circles() -> Paper {
+  Paper([
     free_point(0, 0),
     free_point(800, 0),
     free_point(0, -1000),
@@ -48,27 +27,27 @@ fn built_on_two_circles() -> Construction {
 }
 
 test "all that is built on a vanished crossing is undefined, and returns with it" {
-  var construction = built_on_two_circles()
-  before = solve(construction)
+  var paper = built_on_two_circles()
+  before = copy paper
   expect before.undefined() == []
   expect before.has_point(7, 400, 300) and before.has_point(8, 400, -300)
   expect before.has_point(11, 400, 0) and before.has_point(12, 200, 0)
 
-  expect construction.drag(2, 1001, 0).undefined() == [7, 8, 9, 11, 12, 13, 14]
-  expect construction.drag(2, 0, 0).undefined() == [7, 8, 9, 10, 11, 12, 13, 14]
+  expect paper.drag(2, 1001, 0).undefined() == [7, 8, 9, 11, 12, 13, 14]
+  expect paper.drag(2, 0, 0).undefined() == [7, 8, 9, 10, 11, 12, 13, 14]
 
   // Circles that touch have both crossings, but there's no line through them.
-  expect construction.drag(2, 1000, 0).undefined() == [9, 11, 12, 13]
-  expect construction.drag(2, 800, 0).objects == before.objects
+  expect paper.drag(2, 1000, 0).undefined() == [9, 11, 12, 13]
+  expect paper.drag(2, 800, 0).objects == before.objects
 }
 
 test "crossings don't trade places as one circle is dragged around the other" {
-  var construction = built_on_two_circles(), last = solve(construction)
+  var paper = built_on_two_circles(), last = copy paper
   for step in 1..=720 {
     angle = tau * F64(step) / 360.0
     x = (800.0 * angle.cos()).round().to_int() else panic("it's small")
     y = (800.0 * angle.sin()).round().to_int() else panic("it's small")
-    next = construction.drag(2, x, y)
+    next = paper.drag(2, x, y)
     expect distance(next.place_of(7), last.place_of(7)) < 12.0
       and distance(next.place_of(8), last.place_of(8)) < 12.0
     last = next
@@ -76,17 +55,17 @@ test "crossings don't trade places as one circle is dragged around the other" {
 }
 
 test "a crossing that vanishes on one side of the figure comes back as itself on the other" {
-  var construction = built_on_two_circles()
-  for (x, y) in [(2000, 0), (0, 2000), (-2000, 0)] { _ = construction.drag(2, x, y) }
-  figure = construction.drag(2, -800, 0)
+  var paper = built_on_two_circles()
+  for (x, y) in [(2000, 0), (0, 2000), (-2000, 0)] { _ = paper.drag(2, x, y) }
+  figure = paper.drag(2, -800, 0)
   expect figure.has_point(7, -400, -300) and figure.has_point(8, -400, 300)
 }
 
 // Line 5 passes through points 1 and 2. Circle 6 has center 3, and passes through 4. They cross at
 // 7 and 8, which are at (-400, 0) and (400, 0) to begin with.
-fn line_and_circle(is_line_named_first: Bool) -> Construction {
+fn line_and_circle(is_line_named_first: Bool) -> Paper {
   (a, b): (Id, Id) = if is_line_named_first { (5, 6) } else { (6, 5) }
-  construction_of([
+  Paper([
     free_point(0, 0),
     free_point(800, 0),
     free_point(0, 300),
@@ -100,10 +79,10 @@ fn line_and_circle(is_line_named_first: Bool) -> Construction {
 
 // Drags a point in a straight line, and expects 7 and 8 to follow it without a jump. The crossings
 // in these tests stay hundreds of units apart.
-fn Construction.drag_smoothly(edit self, id: Id, x: Int, y: Int) {
-  some(:free_point(from)) = @definitions.get(id) else panic("the point isn't free")
+fn Paper.drag_smoothly(edit self, id: Id, x: Int, y: Int) {
+  from = @position_of(id)
   (run, rise) = (x - from.x, y - from.y)
-  var last = solve(self)
+  var last = copy self
   for step in 1..=100 {
     next = @drag(id, x - run + run * step / 100, y - rise + rise * step / 100)
     expect distance(next.place_of(7), last.place_of(7)) < 50.0
@@ -114,61 +93,61 @@ fn Construction.drag_smoothly(edit self, id: Id, x: Int, y: Int) {
 
 // Halfway around, the line is back where it was, and each crossing is where its twin began.
 test "crossings don't trade places as a line turns inside a circle" {
-  var construction = line_and_circle(each(true, false))
-  for (x, y) in [(0, 800), (-800, 0)] { construction.drag_smoothly(2, x, y) }
-  expect solve(construction).has_point(7, 400, 0) and solve(construction).has_point(8, -400, 0)
+  var paper = line_and_circle(each(true, false))
+  for (x, y) in [(0, 800), (-800, 0)] { paper.drag_smoothly(2, x, y) }
+  expect paper.has_point(7, 400, 0) and paper.has_point(8, -400, 0)
 
-  for (x, y) in [(0, -800), (800, 0)] { construction.drag_smoothly(2, x, y) }
-  expect solve(construction).has_point(7, -400, 0) and solve(construction).has_point(8, 400, 0)
+  for (x, y) in [(0, -800), (800, 0)] { paper.drag_smoothly(2, x, y) }
+  expect paper.has_point(7, -400, 0) and paper.has_point(8, 400, 0)
 }
 
 test "crossings don't trade places as a circle's center is dragged over a line" {
-  var construction = line_and_circle(each(true, false))
-  for (id, x, y) in [(4, 400, 0), (3, 0, -300)] { construction.drag_smoothly(Id(id), x, y) }
-  expect solve(construction).has_point(7, -400, 0) and solve(construction).has_point(8, 400, 0)
+  var paper = line_and_circle(each(true, false))
+  for (id, x, y) in [(4, 400, 0), (3, 0, -300)] { paper.drag_smoothly(Id(id), x, y) }
+  expect paper.has_point(7, -400, 0) and paper.has_point(8, 400, 0)
 }
 
 test "crossings don't trade places as a line's own points slide past them" {
-  var construction = line_and_circle(each(true, false))
-  for (id, x) in [(1, 700), (1, -900), (2, -800)] { construction.drag_smoothly(Id(id), x, 0) }
-  expect solve(construction).has_point(7, -400, 0) and solve(construction).has_point(8, 400, 0)
+  var paper = line_and_circle(each(true, false))
+  for (id, x) in [(1, 700), (1, -900), (2, -800)] { paper.drag_smoothly(Id(id), x, 0) }
+  expect paper.has_point(7, -400, 0) and paper.has_point(8, 400, 0)
 }
 
 test "a line's crossings vanish together, and each comes back as itself" {
-  var construction = line_and_circle(each(true, false))
-  expect construction.drag(4, 0, 0).undefined() == []
-  expect construction.drag(4, 0, 1).undefined() == [7, 8]
+  var paper = line_and_circle(each(true, false))
+  expect paper.drag(4, 0, 0).undefined() == []
+  expect paper.drag(4, 0, 1).undefined() == [7, 8]
 
   // Meanwhile the circle goes over to the line's other side.
-  _ = construction.drag(4, 0, 299)
-  _ = construction.drag(4, 0, -299)
-  expect construction.drag(3, 0, -300).undefined() == [7, 8]
-  figure = construction.drag(4, 0, 200)
+  _ = paper.drag(4, 0, 299)
+  _ = paper.drag(4, 0, -299)
+  expect paper.drag(3, 0, -300).undefined() == [7, 8]
+  figure = paper.drag(4, 0, 200)
   expect figure.has_point(7, -400, 0) and figure.has_point(8, 400, 0)
 }
 
 test "sides go by the order in a definition, and not by which id is smaller" {
-  var construction = line_and_circle(each(true, false))
-  _ = construction.apply(:redefine(5, :line(2, 1)))
-  expect solve(construction).has_point(7, 400, 0) and solve(construction).has_point(8, -400, 0)
+  var paper = line_and_circle(each(true, false))
+  _ = paper.apply(:redefine(5, :line(2, 1)))
+  expect paper.has_point(7, 400, 0) and paper.has_point(8, -400, 0)
 
-  construction = built_on_two_circles()
-  _ = construction.apply(:redefine(7, :crossing(6, 5, :first)))
-  expect solve(construction).has_point(7, 400, -300)
+  paper = built_on_two_circles()
+  _ = paper.apply(:redefine(7, :crossing(6, 5, :first)))
+  expect paper.has_point(7, 400, -300)
 }
 
 test "where curves meet just once, every branch is that crossing" {
-  var construction = line_and_circle(true)
-  _ = construction.drag(4, 0, 0)
-  _ = construction.apply(:redefine(6, each(:circle(3, 3, 4), :line(3, 4))))
-  _ = construction.apply(:redefine(7, :crossing(5, 6, each(:first, :second, :away_from(2)))))
-  expect solve(construction).has_point(7, 0, 0)
+  var paper = line_and_circle(true)
+  _ = paper.drag(4, 0, 0)
+  _ = paper.apply(:redefine(6, each(:circle(3, 3, 4), :line(3, 4))))
+  _ = paper.apply(:redefine(7, :crossing(5, 6, each(:first, :second, :away_from(2)))))
+  expect paper.has_point(7, 0, 0)
 }
 
 // The next four follow PROTOCOL.md, but twins do trade places in them. They're among the
 // exceptions to rule 3 in NOTES.md.
 test "a line turns around when one of its points goes off to infinity and comes back" {
-  var construction = construction_of([
+  var paper = Paper([
     free_point(0, 0),
     free_point(500, 0),
     free_point(0, 100),
@@ -180,38 +159,36 @@ test "a line turns around when one of its points goes off to infinity and comes 
     :circle(1, 1, 2),
     :crossing(8, 9, :first),
   ])
-  expect solve(construction).has_point(10, -500, 0)
-  expect construction.drag(4, 500, 100).undefined() == [7, 8, 10]
-  expect construction.drag(4, 500, 101).has_point(10, 500, 0)
+  expect paper.has_point(10, -500, 0)
+  expect paper.drag(4, 500, 100).undefined() == [7, 8, 10]
+  expect paper.drag(4, 500, 101).has_point(10, 500, 0)
 
   // It does so through a midpoint too.
-  halfway = construction.apply(:add(:midpoint(1, 7)))
-  _ = construction.apply(:redefine(8, :line(1, halfway)))
-  expect solve(construction).has_point(10, 500, 0)
-  expect construction.drag(4, 500, 99).has_point(10, -500, 0)
+  halfway = paper.apply(:add(:midpoint(1, 7)))
+  _ = paper.apply(:redefine(8, :line(1, halfway)))
+  expect paper.has_point(10, 500, 0)
+  expect paper.drag(4, 500, 99).has_point(10, -500, 0)
 }
 
 test "the farther crossing changes when a point that isn't on the curves passes the middle" {
-  var construction = line_and_circle(true)
-  _ = construction.apply(:redefine(8, :crossing(5, 6, :away_from(1))))
-  expect construction.drag(1, -1, 0).has_point(8, 400, 0)
-  expect construction.drag(1, 1, 0).has_point(8, -400, 0)
+  var paper = line_and_circle(true)
+  _ = paper.apply(:redefine(8, :crossing(5, 6, :away_from(1))))
+  expect paper.drag(1, -1, 0).has_point(8, 400, 0)
+  expect paper.drag(1, 1, 0).has_point(8, -400, 0)
 }
 
 test "a line through a point of a circle hands that point to the twin as it passes the tangent" {
-  var construction = line_and_circle(true)
-  _ = construction.drag(1, 0, -200)
-  expect construction.drag(2, 800, -190).has_point(7, 0, -200)
-  expect construction.drag(2, 800, -210).has_point(8, 0, -200)
+  var paper = line_and_circle(true)
+  _ = paper.drag(1, 0, -200)
+  expect paper.drag(2, 800, -190).has_point(7, 0, -200)
+  expect paper.drag(2, 800, -210).has_point(8, 0, -200)
 
-  _ = construction.apply(:redefine(8, :crossing(5, 6, :away_from(1))))
-  for y in [-190, -210] {
-    expect not construction.drag(2, 800, y).has_point(8, 0, -200)
-  }
+  _ = paper.apply(:redefine(8, :crossing(5, 6, :away_from(1))))
+  for y in [-190, -210] { expect not paper.drag(2, 800, y).has_point(8, 0, -200) }
 }
 
 test "a parallelogram's fourth corner changes branch, unless it's the farther crossing" {
-  var construction = construction_of([
+  var paper = Paper([
     free_point(-20, 0),
     free_point(-10, 10),
     free_point(20, 0),
@@ -221,19 +198,18 @@ test "a parallelogram's fourth corner changes branch, unless it's the farther cr
     :crossing(4, 5, :away_from(2)),
   ])
   for y in -10..=10 {
-    figure = construction.drag(2, -10, y)
+    figure = paper.drag(2, -10, y)
     expect figure.has_point(6, 10, -y.abs()) and figure.has_point(7, 10, -y)
   }
 }
 
 type Pair = line_and_circle | circle_and_line | two_circles
-type Grid = Int where -4 <= it <= 4
 type Handle = u32 where 1 <= it <= 4
 type Drags = List<(Handle, Grid, Grid)> where 1 <= it.size <= 6
 
 // This is positive if the way from one point to another turned by less than a right angle, and
 // negative if by more. For free points it's exact.
-fn alignment(before: Figure, after: Figure, from: Id, to: Id) -> F64 {
+fn alignment(before: Paper, after: Paper, from: Id, to: Id) -> F64 {
   (was, now) = (
     before.place_of(to).minus(before.place_of(from)),
     after.place_of(to).minus(after.place_of(from)),
@@ -258,13 +234,12 @@ test "no drag makes twins trade places, unless it turns the figure inside out" (
   }
 
   points = places.map(((x, y)) => free_point(x * steps * step_size, y * steps * step_size))
-  var construction =
-    construction_of(points + [a, b, :crossing(5, 6, :first), :crossing(5, 6, :second)])
-  var last = solve(construction)
+  var paper = Paper(points + [a, b, :crossing(5, 6, :first), :crossing(5, 6, :second)])
+  var last = copy paper
   for (id, x, y) in drags {
     (from_x, from_y) = replace(edit places[id - 1], (x, y))
     for step in 1..=steps {
-      next = construction.drag(
+      next = paper.drag(
         id,
         (from_x * (steps - step) + x * step) * step_size,
         (from_y * (steps - step) + y * step) * step_size,
@@ -280,26 +255,16 @@ test "no drag makes twins trade places, unless it turns the figure inside out" (
 
 // The test above can't judge such a step, since the chord turns by a right angle, swapped or not.
 test "twins keep their sides when one step turns a line by exactly a right angle" {
-  var construction = line_and_circle(each(true, false))
+  var paper = line_and_circle(each(true, false))
   for (id, x, y) in [(2, 6000, 4000), (3, 2000, 2000), (4, 2000, -4000)] {
-    _ = construction.drag(Id(id), x, y)
+    _ = paper.drag(Id(id), x, y)
   }
 
-  for figure in [construction.drag(1, 6200, 4600), construction.drag(1, 6300, 3900)] {
+  for figure in [paper.drag(1, 6200, 4600), paper.drag(1, 6300, 3900)] {
     expect distance(figure.place_of(7), figure.place_of(1))
       < distance(figure.place_of(7), figure.place_of(2))
     expect distance(figure.place_of(8), figure.place_of(2))
       < distance(figure.place_of(8), figure.place_of(1))
-  }
-}
-
-type Ruler = line | segment | ray
-
-fn Ruler.between(self, from: Id, to: Id) -> Definition {
-  match self {
-    :line => :line(from, to)
-    :segment => :segment(from, to)
-    :ray => :ray(from, to)
   }
 }
 
@@ -320,7 +285,7 @@ test "segments and rays cross just where whole numbers say, and where their line
 ) {
   corners =
     List.filled_by(4, i => free_point(n[2 * i] * 27.pow(exponent), n[2 * i + 1] * 27.pow(exponent)))
-  figure = figure_of(
+  figure = Paper(
     corners + [
       rulers[0].between(1, 2),
       rulers[1].between(3, 4),
@@ -335,7 +300,7 @@ test "segments and rays cross just where whole numbers say, and where their line
   do_meet = whole != 0
     and rulers[0].covers(x * by - y * bx, whole)
     and rulers[1].covers(x * ay - y * ax, whole)
-  expect point(figure.objects, 7) == if do_meet { figure.place_of(10) } else { none }
+  expect figure.point(7) == if do_meet { figure.place_of(10) } else { none }
   for id in [Id(5), Id(6)] {
     expect figure.undefined().has(id) == figure.undefined().has(id + 3)
   }
@@ -350,10 +315,10 @@ test "a circle's crossing with a segment or a ray is its line's, and never the t
   (a, b): (Id, Id) = if is_circle_first { (6, 5) } else { (5, 6) }
   corners = List.filled_by(4, i => free_point(n[2 * i], n[2 * i + 1]))
   figures = [ruler, Ruler.line].map(
-    kind => figure_of(corners + [kind.between(1, 2), :circle(3, 3, 4), :crossing(a, b, branch)])
+    kind => Paper(corners + [kind.between(1, 2), :circle(3, 3, 4), :crossing(a, b, branch)])
   )
-  (found, whole) = (point(figures[0].objects, 7), figures[1])
-  place = point(whole.objects, 7) else {
+  (found, whole) = (figures[0].point(7), figures[1])
+  place = whole.point(7) else {
     expect found is none
     return
   }
@@ -373,7 +338,7 @@ test "a circle's crossing with a segment or a ray is its line's, and never the t
 }
 
 test "a reflection follows its point through the mirror" {
-  var construction = construction_of([
+  var paper = Paper([
     free_point(0, 0),
     free_point(100, 0),
     free_point(30, 40),
@@ -381,50 +346,46 @@ test "a reflection follows its point through the mirror" {
     :circle(2, 2, 3),
     :crossing(4, 5, :away_from(3)),
   ])
-  for y in -40..=40 { expect construction.drag(3, 30, y).has_point(6, 30, -y) }
+  for y in -40..=40 { expect paper.drag(3, 30, y).has_point(6, 30, -y) }
 }
 
 test "objects are placed in order after a removal" {
-  var construction =
-    construction_of([free_point(9, 9), free_point(0, 0), free_point(4, 2), :midpoint(2, 3)])
-  _ = construction.apply(:remove(1))
-  expect solve(construction).has_point(4, 2, 1)
+  var paper = Paper([free_point(9, 9), free_point(0, 0), free_point(4, 2), :midpoint(2, 3)])
+  _ = paper.apply(:remove(1))
+  expect paper.has_point(4, 2, 1)
 }
 
 test "an object that's built on later ones is placed after them, and so are its children" {
-  var construction = construction_of([
+  var paper = Paper([
     free_point(0, 0),
     free_point(30, 0),
     :midpoint(1, 2),
     free_point(-20, 10),
     free_point(-20, 30),
   ])
-  _ = construction.apply(:redefine(1, :midpoint(4, 5)))
-  expect solve(construction).has_point(3, 5, 10)
-  expect construction.drag(5, 0, 30).has_point(3, 10, 10)
+  _ = paper.apply(:redefine(1, :midpoint(4, 5)))
+  expect paper.has_point(3, 5, 10)
+  expect paper.drag(5, 0, 30).has_point(3, 10, 10)
 }
 
 // Each object is first drawn as a stand-in, in the order of `turns`, and then redefined.
 test "a figure is the same in whatever order its objects were drawn" (turns: [u8; 9]) {
   in_order = List.filled_by(9, i => Id(i + 1))
-  expected = figure_of(one_of_each(in_order))
+  expected = Paper(one_of_each(in_order))
   expect expected.undefined() == []
 
   // The stand-ins for curves are built on a spare point, which takes id 1.
   drawn = List.filled_by(9, i => i).sorted_by(i => turns[i])
-  var construction = construction_of([free_point(0, 0)]), ids = copy in_order
+  var paper = Paper([free_point(0, 0)]), ids = copy in_order
   for i in drawn {
     is_point = one_of_each(in_order)[i].role() is :point
-    ids[i] = construction.apply(:add(if is_point { free_point(0, 0) } else { :line(1, 1) }))
+    ids[i] = paper.apply(:add(if is_point { free_point(0, 0) } else { :line(1, 1) }))
   }
 
-  for i in drawn {
-    _ = construction.apply(:redefine(ids[i], one_of_each(ids)[i]))
-  }
+  for i in drawn { _ = paper.apply(:redefine(ids[i], one_of_each(ids)[i])) }
 
-  figure = solve(construction)
   for i, id in ids {
-    expect figure.objects.get(id) == expected.objects.get(in_order[i])
+    expect paper.objects.get(id) == expected.objects.get(in_order[i])
   }
 }
 
@@ -444,7 +405,7 @@ fn one_of_each(ids: [Id]) -> List<Definition> {
 }
 
 test "a crossing beyond the horizon has vanished" {
-  var construction = construction_of([
+  var paper = Paper([
     free_point(0, 0),
     free_point(1_000_000, 0),
     free_point(0, 1_000_001),
@@ -453,8 +414,8 @@ test "a crossing beyond the horizon has vanished" {
     :line(3, 4),
     :crossing(5, 6, :first),
   ])
-  expect solve(construction).has_point(7, 999_999_999_999, 0)
-  expect construction.drag(4, 1_000_000, 1_000_000).undefined() == [7]
+  expect paper.has_point(7, 999_999_999_999, 0)
+  expect paper.drag(4, 1_000_000, 1_000_000).undefined() == [7]
 }
 
 // The lines meet `run * rise` steps from the origin, where a step is (east, north).
@@ -468,11 +429,11 @@ fn far_crossing(run: Int, rise: Int, east: Int, north: Int) -> List<Definition> 
 
 test "the horizon is a square, and a crossing that's right on it is still there" {
   (east, north) = each((1, 0), (1, 1), (0, 1), (-1, 1), (-1, 0), (-1, -1), (0, -1), (1, -1))
-  last = figure_of(far_crossing(1_000_000, 1_000_000, east, north))
+  last = Paper(far_crossing(1_000_000, 1_000_000, east, north))
   expect last.has_point(7, east * 10.pow(12), north * 10.pow(12))
 
   // These two multiply to 10^12 + 1.
-  expect figure_of(far_crossing(99_990_001, 10_001, east, north)).undefined() == [7]
+  expect Paper(far_crossing(99_990_001, 10_001, east, north)).undefined() == [7]
 }
 
 test "a circle's crossing vanishes at the horizon too, and its twin stays" {
@@ -482,21 +443,12 @@ test "a circle's crossing vanishes at the horizon too, and its twin stays" {
     :crossing(5, 8, :second),
     :crossing(5, 8, :away_from(1)),
   ]
-  figure = figure_of(far_crossing(600_000, 1_000_000, 0, 1) + around_far_point)
+  figure = Paper(far_crossing(600_000, 1_000_000, 0, 1) + around_far_point)
   expect figure.undefined() == [10, 11] and figure.has_point(9, 0, 0)
 }
 
-type Coordinate = Int where -2000 <= it <= 2000
-type Exponent = Int where 0 <= it <= 6
-
-// Returns three free points, or none if they're in a line.
-fn triangle(n: [Coordinate; 6], exponent: Exponent) -> List<Definition>? {
-  if (n[2] - n[0]) * (n[5] - n[1]) == (n[3] - n[1]) * (n[4] - n[0]) { return none }
-  List.filled_by(3, i => free_point(n[2 * i] * 10.pow(exponent), n[2 * i + 1] * 10.pow(exponent)))
-}
-
 fn has_a_tangent(corners: [Definition]) -> Bool {
-  figure = figure_of(
+  figure = Paper(
     corners + [
       :circle(1, 1, 3),
       :circle(2, 2, 3),
@@ -514,7 +466,7 @@ fn has_a_tangent(corners: [Definition]) -> Bool {
 
 fn has_parallels(corners: [Definition]) -> Bool {
   // Lines 11 and 12 are both perpendicular to the side from 1 to 2.
-  figure = figure_of(
+  figure = Paper(
     corners + [
       :circle(1, 1, 3),
       :circle(2, 2, 3),
@@ -546,7 +498,7 @@ test "sides meet at their corners, and a radius meets its circle" (
   exponent: Exponent,
 ) {
   corners = triangle(n, exponent) else return
-  figure = figure_of(
+  figure = Paper(
     corners + [
       :segment(1, 2),
       :segment(2, 3),
@@ -587,7 +539,7 @@ test "it doesn't hold in a triangle that's thin enough for the slack to flatten"
 test "a corner can be lost in a triangle that's a thousand times longer and thinner than that" {
   corners = [free_point(0, 0), free_point(9_227_465, 5_702_887), free_point(5_702_887, 3_524_578)]
   sides: List<Definition> = [:segment(1, 2), :segment(3, 1), :line(1, 2), :line(3, 1)]
-  figure = figure_of(corners + sides + [:crossing(4, 5, :first), :crossing(6, 7, :first)])
+  figure = Paper(corners + sides + [:crossing(4, 5, :first), :crossing(6, 7, :first)])
   expect figure.undefined() == [8]
     and 1e-12 < distance(figure.place_of(9), figure.place_of(1)) < 1e-9
 }
@@ -615,7 +567,7 @@ fn displacement(shape: Shape, truth: TrueShape) -> F64 {
 }
 
 fn expect_right_or_undefined(truth: TrueFigure) {
-  for id, object in figure_of(truth.definitions).objects {
+  for id, object in Paper(truth.definitions).objects {
     shape = object.shape else continue
     expect truth.shape(id) is some(right) and displacement(shape, right) <= 0.01
   }
@@ -668,7 +620,7 @@ test "in a short construction, all that exists is defined" (seed: u64) {
   (x, y) = any_position(edit rng)
   var truth = TrueFigure(long_figures.stepped_compass(x, y, 2))
   for _ in 0..8 { truth.doodle([1, 2, 5, 7, 9], 40, edit rng) }
-  expect figure_of(truth.definitions).undefined().all(id => truth.shape(id) is none)
+  expect Paper(truth.definitions).undefined().all(id => truth.shape(id) is none)
   expect_right_or_undefined(truth)
 }
 
@@ -687,7 +639,7 @@ fn altitude_after_shrinking(corners: [Definition], halvings: Int) -> Line? {
     :crossing(last + 1, last + 2, :away_from(c)),
     :line(c, last + 3),
   ])
-  :straight(altitude, _) = try curve(figure_of(figure).objects, last + 4) else panic("it's a line")
+  :straight(altitude, _) = try Paper(figure).curve(last + 4) else panic("it's a line")
   altitude
 }
 
