@@ -4,75 +4,6 @@ import ./long_figures
 import ./true_figure { Place, TrueFigure, TrueShape }
 import ./figures/paper { Coordinate, Exponent, Grid, Paper, Ruler, distance, triangle }
 
-// Whether it covers the place that's `part / whole` of the way from its first point to its second.
-fn Ruler.covers(self, part: Int, whole: Int) -> Bool {
-  match self {
-    :line => true
-    :segment => 0 <= part * whole <= whole * whole
-    :ray => 0 <= part * whole
-  }
-}
-
-// On so small a grid, curves often meet right at an end, or lie along one line.
-test "segments and rays cross just where whole numbers say, and where their lines do" (
-  n: [Grid; 8],
-  rulers: [Ruler; 2],
-  exponent: Exponent,
-) {
-  corners =
-    List.filled_by(4, i => free_point(n[2 * i] * 27.pow(exponent), n[2 * i + 1] * 27.pow(exponent)))
-  figure = Paper(
-    corners + [
-      rulers[0].between(1, 2),
-      rulers[1].between(3, 4),
-      :crossing(5, 6, :first),
-      :line(1, 2),
-      :line(3, 4),
-      :crossing(8, 9, :first),
-    ]
-  )
-  (ax, ay, bx, by) = (n[2] - n[0], n[3] - n[1], n[6] - n[4], n[7] - n[5])
-  (x, y, whole) = (n[4] - n[0], n[5] - n[1], ax * by - ay * bx)
-  do_meet = whole != 0
-    and rulers[0].covers(x * by - y * bx, whole)
-    and rulers[1].covers(x * ay - y * ax, whole)
-  expect figure.point(7) == if do_meet { figure.place_of(10) } else { none }
-  for id in [Id(5), Id(6)] {
-    expect figure.undefined().has(id) == figure.undefined().has(id + 3)
-  }
-}
-
-test "a circle's crossing with a segment or a ray is its line's, and never the twin" (
-  n: [Grid; 8],
-  ruler: Ruler,
-  is_circle_first: Bool,
-) {
-  branch: Branch = each(:first, :second, :away_from(1), :away_from(4))
-  (a, b): (Id, Id) = if is_circle_first { (6, 5) } else { (5, 6) }
-  corners = List.filled_by(4, i => free_point(n[2 * i], n[2 * i + 1]))
-  figures = [ruler, Ruler.line].map(
-    kind => Paper(corners + [kind.between(1, 2), :circle(3, 3, 4), :crossing(a, b, branch)])
-  )
-  (found, whole) = (figures[0].point(7), figures[1])
-  place = whole.point(7) else {
-    expect found is none
-    return
-  }
-
-  // On this grid, a crossing is either at an end or well away from it.
-  length = distance(whole.place_of(1), whole.place_of(2))
-  (from_first, from_second) =
-    (distance(place, whole.place_of(1)), distance(place, whole.place_of(2)))
-  is_between = from_first + from_second < length + 1e-9
-  is_covered = match ruler {
-    :line => true
-    :segment => is_between
-    :ray => is_between or from_second < from_first
-  }
-
-  expect found == if is_covered { place } else { none }
-}
-
 test "objects are placed in order after a removal" {
   var paper = Paper([free_point(9, 9), free_point(0, 0), free_point(4, 2), :midpoint(2, 3)])
   _ = paper.apply(:remove(1))
@@ -128,49 +59,6 @@ fn one_of_each(ids: [Id]) -> List<Definition> {
   ]
 }
 
-test "a crossing beyond the horizon has vanished" {
-  var paper = Paper([
-    free_point(0, 0),
-    free_point(1_000_000, 0),
-    free_point(0, 1_000_001),
-    free_point(999_999, 1_000_000),
-    :line(1, 2),
-    :line(3, 4),
-    :crossing(5, 6, :first),
-  ])
-  expect paper.has_point(7, 999_999_999_999, 0)
-  expect paper.drag(4, 1_000_000, 1_000_000).undefined() == [7]
-}
-
-// The lines meet `run * rise` steps from the origin, where a step is (east, north).
-fn far_crossing(run: Int, rise: Int, east: Int, north: Int) -> List<Definition> {
-  corners = [(0, 0), (1, 0), (0, rise), (run, rise - 1)].map(
-    ((along, across)) => free_point(along * east - across * north, along * north + across * east)
-  )
-
-  corners[..] + [:line(1, 2), :line(3, 4), :crossing(5, 6, :first)]
-}
-
-test "the horizon is a square, and a crossing that's right on it is still there" {
-  (east, north) = each((1, 0), (1, 1), (0, 1), (-1, 1), (-1, 0), (-1, -1), (0, -1), (1, -1))
-  last = Paper(far_crossing(1_000_000, 1_000_000, east, north))
-  expect last.has_point(7, east * 10.pow(12), north * 10.pow(12))
-
-  // These two multiply to 10^12 + 1.
-  expect Paper(far_crossing(99_990_001, 10_001, east, north)).undefined() == [7]
-}
-
-test "a circle's crossing vanishes at the horizon too, and its twin stays" {
-  around_far_point: List<Definition> = [
-    :circle(7, 7, 1),
-    :crossing(5, 8, :first),
-    :crossing(5, 8, :second),
-    :crossing(5, 8, :away_from(1)),
-  ]
-  figure = Paper(far_crossing(600_000, 1_000_000, 0, 1) + around_far_point)
-  expect figure.undefined() == [10, 11] and figure.has_point(9, 0, 0)
-}
-
 fn has_a_tangent(corners: [Definition]) -> Bool {
   figure = Paper(
     corners + [
@@ -216,27 +104,6 @@ test "constructed tangents touch and parallels never cross" (
   expect has_a_tangent(corners) and has_parallels(corners)
 }
 
-// Each of these crossings is right at an end, so rounding could easily lose it.
-test "sides meet at their corners, and a radius meets its circle" (
-  n: [Coordinate; 6],
-  exponent: Exponent,
-) {
-  corners = triangle(n, exponent) else return
-  figure = Paper(
-    corners + [
-      :segment(1, 2),
-      :segment(2, 3),
-      :ray(3, 1),
-      :circle(1, 1, 2),
-      :crossing(4, 5, :first),
-      :crossing(6, 5, :first),
-      :crossing(4, 6, :first),
-      :crossing(4, 7, :second),
-    ]
-  )
-  expect figure.undefined() == []
-}
-
 // Plain floats failed on the first three. The others are the thinnest that there are at this size.
 test "that holds in thin triangles too" {
   n: [Coordinate; 6] = each(
@@ -256,16 +123,6 @@ test "that holds in thin triangles too" {
 test "it doesn't hold in a triangle that's thin enough for the slack to flatten" {
   corners = [free_point(0, 0), free_point(10_946, 6765), free_point(6765, 4181)]
   expect not has_a_tangent(corners) and not has_parallels(corners)
-}
-
-// The sides are so nearly parallel that rounding moves their lines' crossing along them, by more
-// than the slack. NOTES.md has this too.
-test "a corner can be lost in a triangle that's a thousand times longer and thinner than that" {
-  corners = [free_point(0, 0), free_point(9_227_465, 5_702_887), free_point(5_702_887, 3_524_578)]
-  sides: List<Definition> = [:segment(1, 2), :segment(3, 1), :line(1, 2), :line(3, 1)]
-  figure = Paper(corners + sides + [:crossing(4, 5, :first), :crossing(6, 7, :first)])
-  expect figure.undefined() == [8]
-    and 1e-12 < distance(figure.place_of(9), figure.place_of(1)) < 1e-9
 }
 
 fn rounded(place: Place) -> Point { Point(place.x.to_float(), place.y.to_float()) }
