@@ -3,11 +3,7 @@ part figure_proofs
 
 import ./construction { Construction, max_objects, rank }
 import ./definition { Branch, Definition, Id, Kind, Role }
-import ./geometry { Curve, Line, Point }
-
-// A crossing beyond this has vanished. Lines that are all but parallel, built on one another, could
-// otherwise reach numbers too large to draw accurately, or infinity.
-const horizon = 1e12
+import ./geometry { Choice, Curve, Line, Point }
 
 pub type Shape = point(Point) | curve(Curve)
 
@@ -104,17 +100,13 @@ fn place_crossing(a: Id, b: Id, branch: Branch, objects: Map<Id, Object>) -> Poi
 
   claim never panics
 
-  (one, another) = (try curve(objects, a), try curve(objects, b))
-  both = try geometry.crossings(one, another)
-  chosen = match branch {
-    :first => both.first
-    :second => both.second
-    :away_from(other) => try both.farther_from(try point(objects, other))
+  choice: Choice = match branch {
+    :first => :first
+    :second => :second
+    :away_from(other) => :farther_from(try point(objects, other))
   }
 
-  // The branch is chosen before the ends are looked at, so that its twin can't stand in for it.
-  if one.stops_short_of(chosen) or another.stops_short_of(chosen) { return none }
-  if chosen.largest_coordinate() <= horizon and chosen.is_reliable() { chosen } else { none }
+  geometry.crossing(try curve(objects, a), try curve(objects, b), choice)
 }
 
 fn line_through(from: Id, to: Id, objects: Map<Id, Object>) -> Line? {

@@ -18,6 +18,10 @@ const max_doubt = 0.01
 // No coordinate on a screen is larger than this, counted in that screen's pixels.
 const view_reach = 2.2e9
 
+// A crossing beyond this has vanished. Lines that are all but parallel, built on one another, could
+// otherwise reach numbers too large to draw accurately, or infinity.
+const horizon = 1e12
+
 pub data Point { x: Real, y: Real }
 
 // Only `line` and `circle` make these, so a direction has length 1 and a radius is positive.
@@ -31,6 +35,8 @@ pub type Curve = straight(Line, Coverage) | circle(Circle)
 
 // The two places where curves meet. They're the same place if the curves touch, or are both lines.
 pub data Crossings { first: Point, second: Point }
+
+pub type Choice = first | second | farther_from(Point)
 
 pub fn Point.new(x: F64, y: F64) -> Point { Point { x: Real(x), y: Real(y) } }
 
@@ -50,11 +56,11 @@ fn Point.cross(self, other: Point) -> Real { @x.times(other.y).minus(@y.times(ot
 
 fn Point.turned_left(self) -> Point { Point { x: @y.negated(), y: @x } }
 
-pub fn Point.largest_coordinate(self) -> F64 { max(@x.to_float().abs(), @y.to_float().abs()) }
+fn Point.largest_coordinate(self) -> F64 { max(@x.to_float().abs(), @y.to_float().abs()) }
 
 fn Point.doubt(self) -> F64 { @x.doubt() + @y.doubt() }
 
-pub fn Point.is_reliable(self) -> Bool { @doubt() <= max_doubt }
+fn Point.is_reliable(self) -> Bool { @doubt() <= max_doubt }
 
 pub fn distance(a: Point, b: Point) -> Real {
   step = a.minus(b)
@@ -83,6 +89,26 @@ pub fn circle(center: Point, from: Point, to: Point) -> Circle? {
   radius = distance(from, to)
   if radius.least() <= slack or center.doubt() + radius.doubt() > max_doubt { return none }
   Circle { center, radius }
+}
+
+// Returns none if the curves don't meet, or if the chosen crossing is past an end, isn't reliable
+// or is beyond the horizon. Curves that are reliable themselves may still meet at too slight an
+// angle.
+pub fn crossing(a: Curve, b: Curve, choice: Choice) -> Point? {
+  both = try crossings(a, b)
+  chosen = match choice {
+    :first => both.first
+    :second => both.second
+    :farther_from(other) => try both.farther_from(other)
+  }
+
+  // The choice is made before the ends are looked at, so that the twin can't stand in for it.
+  if a.stops_short_of(chosen) or b.stops_short_of(chosen) { return none }
+  if not chosen.is_reliable() { return none }
+
+  // This can ignore the doubt. The horizon only keeps numbers in range, and a reliable point that's
+  // kept is where it belongs, even if that's a hair beyond.
+  if chosen.largest_coordinate() <= horizon { chosen } else { none }
 }
 
 fn Line.point_at(self, along: Real) -> Point { @origin.plus(@direction.times(along)) }
@@ -179,7 +205,7 @@ fn narrower(a: Real, b: Real) -> Real {
 }
 
 // A tie goes to the first.
-pub fn Crossings.farther_from(self, point: Point) -> Point? {
+fn Crossings.farther_from(self, point: Point) -> Point? {
   lead = distance(@second, point).minus(distance(@first, point))
   if lead.least() > slack { return @second }
   if lead.most() <= slack { @first } else { none }

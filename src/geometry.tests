@@ -176,6 +176,14 @@ test "an object has to be within 0.01 units, and a line has to be so all across 
     == is_placed
 }
 
+test "a crossing has to be within 0.01 units, even where both of its lines are" {
+  (doubt, is_placed) = each((0.009, true), (0.011, false))
+  start = Point { x: Real(0.0), y: doubtful(1.0, doubt / 1000.0) }
+  slope = Line { origin: start, direction: Point(1000.0, 1.0).over(Real(1_000_001.0).sqrt()) }
+  expect slope.doubt() < 0.0001
+  expect (crossing(x_axis, :straight(slope, :endless), :first) is not none) == is_placed
+}
+
 // On a small grid, whole numbers say exactly whether curves meet, and they often touch.
 type Small = Int where -6 <= it <= 6
 type Radius = Int where 1 <= it <= 8
