@@ -157,7 +157,9 @@ type Contact = touching | crossing
 // How curves meet that overlap by this much. Returns none if they miss, or if it's in doubt.
 //
 // `size` is the shortest of their radii and the distance between their centers. In a figure that
-// has shrunk to a speck, curves can be within the slack and nowhere near tangent.
+// has shrunk to a speck, curves can be within the slack and nowhere near tangent. A plain float
+// will do for it, since it only sets how much finer the slack is, and never turns touching into
+// crossing.
 fn contact(overlap: Real, size: F64) -> Contact? {
   if overlap.least() > slack { return :crossing }
   if overlap.abs().most() <= slack * min(size, 1.0) { :touching } else { none }
@@ -181,20 +183,26 @@ fn cross_circles(a: Circle, b: Circle) -> Crossings? {
 
   sum = a.radius.plus(b.radius)
   difference = a.radius.minus(b.radius)
-  gaps = [sum.minus(apart), apart.plus(difference), apart.minus(difference)]
+
+  // Along the line of their centers, these say how far the circles overlap, and how far each sticks
+  // out of the other. They cross if all three are positive, and touch if one is nothing.
+  overlap = sum.minus(apart)
+  (a_sticks_out, b_sticks_out) = (apart.plus(difference), apart.minus(difference))
   size = min(apart.to_float(), min(a.radius.to_float(), b.radius.to_float()))
-  meeting = try contact(narrower(gaps[0], narrower(gaps[1], gaps[2])), size)
+  meeting = try contact(narrower(overlap, narrower(a_sticks_out, b_sticks_out)), size)
 
   axis = Line { origin: a.center, direction: b.center.minus(a.center).over(apart) }
   to_chord = apart.plus(difference.times(sum).over(apart)).half()
   if meeting is :touching {
+    // Here `to_chord` is a's radius or its negative. That's never within its doubt of zero, so the
+    // float has the right sign.
     return only(
       axis.point_at(if to_chord.to_float() < 0.0 { a.radius.negated() } else { a.radius })
     )
   }
 
   // This is Heron's formula, which stays accurate when one circle is far larger than the other.
-  product = sum.plus(apart).times(gaps[0]).times(gaps[1]).times(gaps[2])
+  product = sum.plus(apart).times(overlap).times(a_sticks_out).times(b_sticks_out)
   half_chord = axis.direction.turned_left().times(product.sqrt().over(apart).half())
   middle = axis.point_at(to_chord)
   Crossings { first: middle.plus(half_chord), second: middle.minus(half_chord) }

@@ -4,7 +4,8 @@
 // then both wide enough to keep a constructed tangent touching, and too narrow to see.
 //
 // A long construction can magnify them without limit, so each number also knows how far out it may
-// be. Base a decision on `least` and `most`, and not on `to_float`.
+// be. Base a decision on `least` and `most`. Only decide by `to_float` where the doubt can't change
+// the answer, or where either answer is safe, and say there why that's so.
 import ./drift { Drift }
 
 // `high` is the float that's nearest to the number, and `low` is the rest.
