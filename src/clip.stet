@@ -7,9 +7,12 @@ import ./screen { Pixel, Screen, Side, Stroke, View }
 // that a place on the very edge rounds to a pixel that's on the screen.
 const margin = 0.49
 
-// A line within this many radians of an edge runs along it. That's more than a reliable line can be
-// out by, and less than the least tilt of a line through two free points.
+// A line within this many radians of an edge runs along it. That has to be more than rounding can
+// tilt a reliable line, and less than the least tilt of a line through two free points, which is
+// one unit across the whole plane.
 const along_edge = 1e-10
+
+expect geometry.max_doubt / geometry.view_reach < along_edge < 1.0 / F64(u32.max_value())
 
 // How many pixels a spot near the screen may be out by, just from being kept in floats.
 const spot_doubt = 1e-12

@@ -6,7 +6,11 @@
 // ones cancels these. A worst-case bound can't see errors cancel, so it would soon give up on a
 // plain strip of triangles.
 
+// Each trial takes its random number from one byte of a 64-bit hash.
 const trial_count = 8
+
+// Less this, a byte is as likely to be negative as positive, and is never zero.
+const middle_byte = 255.0 / 2.0
 
 // A trial's errors are up to this many times the worst that a real one can be. So the chance that
 // all the trials understate an error is about 1 in 16^8 at worst.
@@ -27,9 +31,10 @@ pub fn of_rounding(error: F64, operation: [F64; 5]) -> Drift {
     hash ^= hash >> 32
   }
 
-  unit = error * (exaggeration / 127.5)
+  bytes: [u8; trial_count] = hash.le_bytes()
+  unit = error * (exaggeration / middle_byte)
   var errors = Drift {}
-  for i, byte in hash.le_bytes() { errors.trials[i] = (F64(byte) - 127.5) * unit }
+  for i, byte in bytes { errors.trials[i] = (F64(byte) - middle_byte) * unit }
   errors
 }
 

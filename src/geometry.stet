@@ -13,10 +13,10 @@ const slack = 1e-12
 const parallel_angle = 1e-18
 
 // How many units an object may be from where it belongs. A pixel is at least one unit wide.
-const max_doubt = 0.01
+pub const max_doubt = 0.01
 
 // No coordinate on a screen is larger than this, counted in that screen's pixels.
-const view_reach = 2.2e9
+pub const view_reach = 2.2e9
 
 // A crossing beyond this has vanished. Lines that are all but parallel, built on one another, could
 // otherwise reach numbers too large to draw accurately, or infinity.
