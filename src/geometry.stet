@@ -118,7 +118,7 @@ pub fn Line.point_nearest(self, point: Point) -> Point {
 }
 
 // Whether a point that's on a segment's or a ray's whole line is past one of its ends, or may be.
-pub fn Curve.stops_short_of(self, point: Point) -> Bool {
+fn Curve.stops_short_of(self, point: Point) -> Bool {
   match self {
     :straight(_, :endless) | :circle(_) => false
     :straight(whole, :ray) => whole.is_ahead(whole.origin, point)
@@ -157,9 +157,9 @@ type Contact = touching | crossing
 // How curves meet that overlap by this much. Returns none if they miss, or if it's in doubt.
 //
 // `size` is the shortest of their radii and the distance between their centers. In a figure that
-// has shrunk to a speck, curves can be within the slack and nowhere near tangent. A plain float
-// will do for it, since it only sets how much finer the slack is, and never turns touching into
-// crossing.
+// has shrunk to a speck, curves can be within the slack and nowhere near tangent. A float will do
+// for it, since it only decides between touching and undefined, and an error in it moves that limit
+// by just 10^-12 of the error.
 fn contact(overlap: Real, size: F64) -> Contact? {
   if overlap.least() > slack { return :crossing }
   if overlap.abs().most() <= slack * min(size, 1.0) { :touching } else { none }
