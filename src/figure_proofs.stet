@@ -199,12 +199,31 @@ proof fn place_ignores_ends(definition: Definition, part: Map<Id, Object>, all: 
       and place_crossing(a, b, branch, part) is some(found) {
     one = curve(part, a) else return
     another = curve(part, b) else return
-    whole = curve(all, a) else return
-    other_whole = curve(all, b) else return
-    prove identical(geometry.crossings(one, another), geometry.crossings(whole, other_whole))
-    prove not whole.stops_short_of(found) and not other_whole.stops_short_of(found)
+    prove identical(curve(all, a), some(curve_without_ends(one)))
+    prove identical(curve(all, b), some(curve_without_ends(another)))
+    match branch {
+      :first => crossing_ignores_ends(one, another, :first)
+      :second => crossing_ignores_ends(one, another, :second)
+      :away_from(id) => {
+        other = point(part, id) else return
+        prove identical(point(all, id), some(other))
+        crossing_ignores_ends(one, another, :farther_from(other))
+      }
+    }
+
     prove identical(place_crossing(a, b, branch, all), some(found))
   }
+}
+
+proof fn crossing_ignores_ends(a: Curve, b: Curve, choice: Choice) {
+  claim if geometry.crossing(a, b, choice) is some(found) {
+    identical(geometry.crossing(curve_without_ends(a), curve_without_ends(b), choice), some(found))
+  }
+
+  prove identical(
+    geometry.crossings(a, b),
+    geometry.crossings(curve_without_ends(a), curve_without_ends(b)),
+  )
 }
 
 spec fn only_loses_ends(part: Map<Id, Object>, all: Map<Id, Object>, id: Id) -> Bool {
@@ -218,7 +237,11 @@ spec fn definition_without_ends(definition: Definition) -> Definition {
 }
 
 spec fn shape_without_ends(shape: Shape) -> Shape {
-  if shape is :curve(:straight(line, _)) { :curve(:straight(line, :endless)) } else { shape }
+  if shape is :curve(cut) { :curve(curve_without_ends(cut)) } else { shape }
+}
+
+spec fn curve_without_ends(cut: Curve) -> Curve {
+  if cut is :straight(line, _) { :straight(line, :endless) } else { cut }
 }
 
 // The rest of this file has the steps of `solve`. They're lemmas, and not claims of `place`, since
