@@ -4,8 +4,8 @@
 //     stet build && PROGRAM=tmp/main PORT=7400 stet run slow/serial_link.stet
 import exec
 import net
-import settings
 import tasks
+import /test/support/built_server
 import /test/support/calculator { Calculator }
 
 const bytes_per_second = 960
@@ -18,21 +18,16 @@ fn read_some(socket: net.Conn, edit device: Calculator, max_bytes: Int) {
 }
 
 fn main() {
-  program = Env.get("PROGRAM") else panic("PROGRAM isn't set")
-  port = settings.port("PORT") else panic("PORT isn't set")
-  command = exec.any_program(program, ["--listen", "127.0.0.1:{port}"])
-  :started(server) = exec.start(command, exec.Start { output: :pipe, error: :inherit })
-    else panic("the server didn't start")
-  if Exec.stream(server, :output)?.next() is none { panic("the server didn't start") }
+  server = built_server.start()
 
   var teacher = Calculator { width: 1024, height: 1024 }, pupil = copy teacher
-  fast_link = net.connect("127.0.0.1", port)
+  fast_link = net.connect("127.0.0.1", server.port)
   fast_link.add(teacher.hello(-512, 512, 1))
   fast_link.add(calculator.add_point(0, 0) + calculator.add_point(511, 0))
   fast_link.add(List.filled(998, calculator.add_circle(1, 1, 2)).join([]))
   while teacher.answers.size < 1000 { read_some(fast_link, edit teacher, 1 << 16) }
 
-  slow_link = net.connect("127.0.0.1", port)
+  slow_link = net.connect("127.0.0.1", server.port)
   slow_link.add(pupil.hello(-512, 512, 1))
   for _ in 0..slow_seconds {
     read_some(slow_link, edit pupil, bytes_per_second)
@@ -42,5 +37,5 @@ fn main() {
   while pupil.figures_received == 0 { read_some(slow_link, edit pupil, 1 << 16) }
   if pupil.items.size != 1000 { panic("objects are missing") }
   Console.print("the slow device got its figure")
-  _ = exec.stop(server, :term, 4s)
+  _ = exec.stop(server.process, :term, 4s)
 }

@@ -1,11 +1,11 @@
 // Runs the built server at its largest: 1000 objects that nearly all move with one point, and a
 // class of 40 devices with the largest screens. Then it builds them on a later point, hides them
-// all, and swaps them for the slowest to solve. PROGRAM is its path, and PORT is a free port.
+// all, and swaps them for the slowest to solve.
 import exec
 import net
-import settings
 import tasks
 import unix
+import ./support/built_server
 import ./support/calculator { Calculator, Item }
 
 const class_size = 40
@@ -111,19 +111,14 @@ fn timed<E>(label: Str, work: fn() fails E) {
 }
 
 fn main() {
-  program = Env.get("PROGRAM") else panic("PROGRAM isn't set")
-  port = settings.port("PORT") else panic("PORT isn't set")
-  command = exec.any_program(program, ["--listen", "127.0.0.1:{port}"])
-  :started(server) = exec.start(command, exec.Start { output: :pipe, error: :inherit })
-    else panic("the server didn't start")
-  if Exec.stream(server, :output)?.next() is none { panic("the server didn't start") }
+  server = built_server.start()
 
-  var teacher = connect(port), sleeper = connect(port)
+  var teacher = connect(server.port), sleeper = connect(server.port)
   timed("building", () => teacher.submit(largest_construction(), object_count))
 
   // This one asks for figures and never reads them.
-  deaf = connect(port)
-  var pupils = List.filled_by(class_size, _ => connect(port))
+  deaf = connect(server.port)
+  var pupils = List.filled_by(class_size, _ => connect(server.port))
   timed("everyone dragging", () => tasks.each(edit pupils, (i, pupil) => {
     for step in 0..drags_each {
       deaf.socket.add(calculator.next())
@@ -161,7 +156,7 @@ fn main() {
   tasks.each(edit pupils, (_, pupil) => pupil.catch_up(revision))
   if pupils.any(pupil => not pupil.state.items.is_empty()) { panic("a hidden object was left") }
 
-  var latecomer = connect(port)
+  var latecomer = connect(server.port)
   latecomer.build_the_slowest()
   drags = List.filled_by(slowest_drags, i => calculator.move(2, 400, i % 100)).join([])
   timed("{slowest_drags} of the slowest drags", () => latecomer.submit(drags, slowest_drags))
@@ -177,7 +172,7 @@ fn main() {
   pupils[0].read_until(state => state.answers.size > drags_each)
   _ = tasks.all(
     () => tasks.each(edit pupils, (_, pupil) => pupil.read_until_shutdown()),
-    () => if exec.stop(server, :term, 10s) is not :exited(0) {
+    () => if exec.stop(server.process, :term, 10s) is not :exited(0) {
       panic("the server didn't stop cleanly")
     },
   )
