@@ -16,8 +16,6 @@ proof fn by_induction(construction: Construction, holds: fn(Id) -> Bool, id: Id)
   } by {
     by_induction(construction, holds, parent)
   }
-
-  prove is_inherited(construction, holds, id)
 }
 
 // Says that what holds of all of this object's parents holds of it too.
@@ -210,8 +208,6 @@ proof fn place_ignores_ends(definition: Definition, part: Map<Id, Object>, all: 
         crossing_ignores_ends(one, another, :farther_from(other))
       }
     }
-
-    prove identical(place_crossing(a, b, branch, all), some(found))
   }
 }
 
@@ -294,7 +290,6 @@ proof fn next_disturbs_nothing(
 
   claim is_solved_up_to(construction, after, at + 1)
 
-  prove not before.has(construction.order[at])
   prove every id, placed in construction.definitions {
     if after.has(id) { is_placed(after, id, placed) }
   } by {
