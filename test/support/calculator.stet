@@ -2,6 +2,9 @@
 // the server's code. It panics at anything that the server mustn't send.
 import cursor { Cursor }
 
+// An ADD frame's definition comes after its length and its first byte.
+const definition_start = 5
+
 pub type Pixel = (Int, Int)
 
 pub data Item { kind: u8, strokes: List<List<Pixel>>? }
@@ -45,12 +48,20 @@ pub fn add_segment(a: Int, b: Int) -> List<u8> { frame([0x02, 6], [a, b]) }
 pub fn add_ray(a: Int, b: Int) -> List<u8> { frame([0x02, 7], [a, b]) }
 
 // Adds the object that the frame `add` would, but hidden.
-pub fn add_hidden(add: [u8]) -> List<u8> { frame([0x0a], [], add[5..]) }
+pub fn add_hidden(add: [u8]) -> List<u8> {
+  require add.size > definition_start
+
+  frame([0x0a], [], add[definition_start..])
+}
 
 pub fn move(id: Int, x: Int, y: Int) -> List<u8> { frame([0x03], [id, x, y]) }
 
 // Defines the object as the frame `add` would define a new one.
-pub fn redefine(id: Int, add: [u8]) -> List<u8> { frame([0x04], [id], add[5..]) }
+pub fn redefine(id: Int, add: [u8]) -> List<u8> {
+  require add.size > definition_start
+
+  frame([0x04], [id], add[definition_start..])
+}
 
 pub fn remove(id: Int) -> List<u8> { frame([0x05], [id]) }
 
